@@ -1,0 +1,3 @@
+# pagelinks
+
+Chooses which page numbers and gaps a pager shows in a measured width.
