@@ -1,0 +1,71 @@
+// The links and gap markers of a row, before they have positions.
+
+import ./measures { Page, Widths, max_page }
+
+// What one item between the buttons stands for.
+pub type Label =
+  // A link to another page.
+  | link(page: Page)
+  // The page that the reader is on.
+  | current(page: Page)
+  // A marker for pages that are left out. It has no `last` if it runs to an end that's unknown.
+  | gap(first: Page, last: Page?)
+
+pub fn Label.first_page(self) -> Page {
+  match self {
+    :link(page) | :current(page) => page
+    :gap(first, _) => first
+  }
+}
+
+pub fn Label.last_page(self) -> Page {
+  match self {
+    :link(page) | :current(page) => page
+    :gap(_, last) => last else max_page
+  }
+}
+
+pub fn Label.width(self, widths: Widths) -> Int {
+  match self {
+    :link(page) => widths.link(page)
+    :current(page) => widths.link(page) + widths.current_extra
+    :gap(_, _) => widths.gap
+  }
+}
+
+// The room that a label uses up, which includes the space after it.
+pub fn Label.advance(self, widths: Widths) -> Int { @width(widths) + widths.spacing }
+
+// Labels print as `7`, `[8]` and `…`.
+pub Label is Shown {
+  fn text(self) -> Text {
+    match self {
+      :link(page) => "{page}"
+      :current(page) => "[{page}]"
+      :gap(_, _) => "…"
+    }
+  }
+}
+
+pub spec fn room_used(labels: [Label], widths: Widths) -> Int {
+  labels.sum(label => label.advance(widths))
+}
+
+// Each label stands for at least one page, and starts just after the one before it.
+pub spec fn is_unbroken(labels: [Label]) -> Bool {
+  (every label in labels { label.first_page() <= label.last_page() })
+    and every i in 1..labels.size { labels[i].first_page() == labels[i - 1].last_page() + 1 }
+}
+
+// The current page is there, and no other page is marked as current.
+pub spec fn shows_current(labels: [Label], current: Page) -> Bool {
+  labels.has(:current(current)) and every label in labels {
+    if label is :current(page) { page == current }
+  }
+}
+
+pub spec fn links_stop_at(labels: [Label], furthest: Page) -> Bool {
+  every label in labels {
+    if label is :link(page) { page <= furthest }
+  }
+}

@@ -1,0 +1,67 @@
+// A row that's being filled. It starts as the current page between two gaps, and each link that's
+// added splits a gap. The rules are kept here, so that links can be offered in any order.
+
+import ./label { Label, is_unbroken, links_stop_at, room_used, shows_current }
+import ./measures { Page, Widths, max_page }
+
+// Where the reader is. `furthest` is the last page that's known to exist.
+pub data Place { current: Page, furthest: Page, may_continue: Bool } where current <= furthest
+
+// Returns the list's last page, if that's known.
+pub fn Place.last(self) -> Page? {
+  if @may_continue { none } else { @furthest }
+}
+
+pub type Strip {
+  pub readonly place: Place,
+  pub readonly widths: Widths,
+  pub readonly room: Int,
+  pub readonly labels: List<Label>,
+  // This starts out above `room` if there isn't even room for the first gap markers.
+  pub readonly used: Int,
+}
+  claim @used == room_used(@labels, @widths)
+  claim is_unbroken(@labels)
+  claim covers_list(@labels, @place)
+  claim shows_current(@labels, @place.current)
+  claim links_stop_at(@labels, @place.furthest)
+
+// The labels run from the list's first page to its last.
+pub spec fn covers_list(labels: [Label], place: Place) -> Bool {
+  labels.size > 0
+    and labels[0].first_page() == 1
+    and labels[labels.size - 1].last_page() == (place.last() else max_page)
+}
+
+pub fn Strip.new(place: Place, widths: Widths, room: Int) -> Strip {
+  labels = split_gap(1, place.last(), :current(place.current))
+  used = labels.sum(label => label.advance(widths))
+  Strip { place, widths, room, labels, used }
+}
+
+// Links to a page if it exists and the row would still fit. Returns whether the page is now shown.
+pub fn Strip.offer(edit self, number: Int) -> ignorable Bool {
+  claim identical(self, old self) or @used <= @room
+
+  if number < 1 or number > @place.furthest { return false }
+  at = @labels.partition_point(label => label.last_page() < number)
+  :gap(first, last) = @labels[at] else return true
+
+  parts = split_gap(first, last, :link(number))
+  used = @used - @labels[at].advance(@widths) + parts.sum(label => label.advance(@widths))
+  if used > @room { return false }
+
+  @labels.replace_range(at, at + 1, parts)
+  @used = used
+  true
+}
+
+// Returns a label for one page of a gap, with a marker on each side that has pages left.
+fn split_gap(first: Page, last: Page?, shown: Label) -> List<Label> {
+  page = shown.first_page()
+  var parts = List<Label>()
+  if first < page { parts.push(:gap(first, page - 1)) }
+  parts.push(shown)
+  if page < (last else max_page) { parts.push(:gap(page + 1, last)) }
+  parts
+}
