@@ -12,10 +12,10 @@ pub type Width = Int where 0 <= it <= 2_147_483_647
 // A digit has to take some room, or there would be no end to the links that fit.
 pub type DigitWidth = Width where it >= 1
 
-// The measured widths of a pager's labels. The defaults suit a terminal, as in `< 1 … 7 8 9 >`.
+// The measured widths of a pager's labels.
 pub data Widths {
   // The digits 0 to 9, in that order.
-  digits: [DigitWidth; 10] = [1; 10],
+  digits: [DigitWidth; 10],
   // The separator between groups of three digits, if labels are written as in 12,500.
   thousands_separator: Width = 0,
   // What a link adds to its label, on both sides together.
@@ -25,13 +25,23 @@ pub data Widths {
   // How much wider the current page is than its link would be, as for brackets or bold type.
   current_extra: Width = 0,
   // The whole gap marker.
-  gap: Width = 1,
+  gap: Width,
   // The whole previous button.
-  previous: Width = 1,
+  previous: Width,
   // The whole next button.
-  next: Width = 1,
+  next: Width,
   // The space between any two things in the row.
-  spacing: Width = 1,
+  spacing: Width = 0,
+}
+
+// The widths, in columns, of a row that's printed as `< 1 … 7 [8] 9 >`.
+pub const terminal_widths = Widths {
+  digits: [1; 10],
+  current_extra: 2,
+  gap: 1,
+  previous: 1,
+  next: 1,
+  spacing: 1,
 }
 
 // Returns the width of the link to a page.

@@ -1,5 +1,7 @@
+import ./measures { terminal_widths }
+
 fn at_page(current: Page, room: Int, may_continue: Bool = false) -> Strip {
-  Strip(Place { current, furthest: 99, may_continue }, Widths {}, room)
+  Strip(Place { current, furthest: 99, may_continue }, terminal_widths, room)
 }
 
 fn Strip.text(self) -> Text { @labels.map(label => "{label}").join(" ") }
@@ -19,10 +21,10 @@ test "a link splits its gap" {
 }
 
 test "a link needs room for the marker that it adds" {
-  var strip = at_page(50, 10)
+  var strip = at_page(50, 12)
   expect not strip.offer(70)
   expect strip.offer(51)
-  expect strip.text() == "… [50] 51 …" and strip.used == 10
+  expect strip.text() == "… [50] 51 …" and strip.used == 12
 }
 
 test "a page that's shown already, or isn't known to exist, adds nothing" {
