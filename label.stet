@@ -64,8 +64,16 @@ pub spec fn shows_current(labels: [Label], current: Page) -> Bool {
   }
 }
 
-pub spec fn links_stop_at(labels: [Label], furthest: Page) -> Bool {
+// No label names a page after `furthest`, apart from a gap whose end is unknown.
+pub spec fn stops_at(labels: [Label], furthest: Page) -> Bool {
+  every label in labels { label is :gap(_, none) or label.last_page() <= furthest }
+}
+
+// The row would overflow if a marker that hides just one page were swapped for that page's link.
+pub spec fn has_no_needless_gap(labels: [Label], widths: Widths, room: Int) -> Bool {
   every label in labels {
-    if label is :link(page) { page <= furthest }
+    if label is :gap(first, last) and last == first {
+      room_used(labels, widths) - widths.gap + widths.link(first) > room
+    }
   }
 }

@@ -1,7 +1,7 @@
 // A row that's being filled. It starts as the current page between two gaps, and each link that's
 // added splits a gap. The rules are kept here, so that links can be offered in any order.
 
-import ./label { Label, is_unbroken, links_stop_at, room_used, shows_current }
+import ./label { Label, has_no_needless_gap, is_unbroken, stops_at, room_used, shows_current }
 import ./measures { Page, Widths, max_page }
 
 // Where the reader is. `furthest` is the last page that's known to exist.
@@ -24,7 +24,8 @@ pub type Strip {
   claim is_unbroken(@labels)
   claim covers_list(@labels, @place)
   claim shows_current(@labels, @place.current)
-  claim links_stop_at(@labels, @place.furthest)
+  claim stops_at(@labels, @place.furthest)
+  claim every pub method { identical(self, old self) or @used <= @room }
 
 // The labels run from the list's first page to its last.
 pub spec fn covers_list(labels: [Label], place: Place) -> Bool {
@@ -41,8 +42,6 @@ pub fn Strip.new(place: Place, widths: Widths, room: Int) -> Strip {
 
 // Links to a page if it exists and the row would still fit. Returns whether the page is now shown.
 pub fn Strip.offer(edit self, number: Int) -> ignorable Bool {
-  claim identical(self, old self) or @used <= @room
-
   if number < 1 or number > @place.furthest { return false }
   at = @labels.partition_point(label => label.last_page() < number)
   :gap(first, last) = @labels[at] else return true
@@ -54,6 +53,26 @@ pub fn Strip.offer(edit self, number: Int) -> ignorable Bool {
   @labels.replace_range(at, at + 1, parts)
   @used = used
   true
+}
+
+// Replaces each marker that hides a single page by that page's link, wherever the link fits.
+pub fn Strip.fill_single_gaps(edit self) {
+  claim has_no_needless_gap(@labels, @widths, @room)
+
+  // Each search starts over, since a link that's narrower than its marker frees room for another.
+  while @labels.find_where(label => @is_needless_gap(label)) is some(at) {
+    decreases @labels.count(label => label is :gap(_, _))
+
+    page = @labels[at].first_page()
+    @labels[at] = :link(page)
+    @used += @widths.link(page) - @widths.gap
+  }
+}
+
+fn Strip.is_needless_gap(self, label: Label) -> Bool {
+  label is :gap(first, last)
+    and last == first
+    and @used - @widths.gap + @widths.link(first) <= @room
 }
 
 // Returns a label for one page of a gap, with a marker on each side that has pages left.

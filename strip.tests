@@ -32,3 +32,21 @@ test "a page that's shown already, or isn't known to exist, adds nothing" {
   expect strip.offer(50) and not strip.offer(0) and not strip.offer(100)
   expect strip.text() == "… [50] …"
 }
+
+test "a single page takes its marker's place, if it fits" {
+  (room, expected) = each((12, "… [97] … 99"), (13, "… [97] 98 99"))
+  var strip = at_page(97, room)
+  strip.offer(99)
+  strip.fill_single_gaps()
+  expect strip.text() == expected
+}
+
+test "room that one single page frees goes to an earlier one" {
+  // Page 2 is wider than a marker, and page 4 is narrower.
+  widths = Widths { digits: [1, 1, 3, 1, 1, 1, 1, 1, 1, 1], gap: 2, previous: 0, next: 0 }
+  var strip = Strip(Place { current: 3, furthest: 4, may_continue: false }, widths, 6)
+  strip.offer(1)
+  expect strip.text() == "1 … [3] …" and strip.used == 6
+  strip.fill_single_gaps()
+  expect strip.text() == "1 2 [3] 4"
+}
