@@ -25,6 +25,9 @@ pub type Strip {
   claim covers_list(@labels, @place)
   claim shows_current(@labels, @place.current)
   claim stops_at(@labels, @place.furthest)
+  claim every pub method {
+    @place == old @place and @widths == old @widths and @room == old @room
+  }
   claim every pub method { identical(self, old self) or @used <= @room }
 
 // The labels run from the list's first page to its last.

@@ -1,0 +1,43 @@
+// Decides what the room between the buttons is spent on.
+
+import ./label { Label, has_no_needless_gap, is_unbroken, room_used, shows_current, stops_at }
+import ./measures { Page, Widths, max_page }
+import ./strip { Place, Strip, covers_list }
+
+// Chooses a row's labels. `room` has to include a space after the last of them.
+pub fn choose_labels(place: Place, widths: Widths, room: Int) -> List<Label> {
+  claim shows_current(result, place.current)
+  claim is_unbroken(result) and stops_at(result, place.furthest)
+  claim covers_list(result, place) or result == [:current(place.current)]
+  claim has_no_needless_gap(result, widths, room)
+  claim if Label.current(place.current).advance(widths) <= room {
+    room_used(result, widths) <= room
+  }
+
+  var strip = Strip(place, widths, room)
+  offer_links(edit strip)
+  strip.fill_single_gaps()
+  if strip.used <= room { strip.labels } else { [:current(place.current)] }
+}
+
+// Offers pages in order of their use to the reader.
+fn offer_links(edit strip: Strip) {
+  // The ends come first, since the buttons already lead to the nearest neighbors.
+  strip.offer(1)
+  strip.offer(strip.place.furthest)
+
+  var neighbors = Neighbors { first: strip.place.current, last: strip.place.current }
+  while neighbors.widen(edit strip) { decreases neighbors.first + (max_page - neighbors.last) }
+}
+
+// The unbroken run of pages that's shown around the current one.
+type Neighbors { first: Page, last: Page }
+
+// Offers one more page on each side, and returns whether the run grew.
+fn Neighbors.widen(edit self, edit strip: Strip) -> ignorable Bool {
+  grew_forward = strip.offer(@last + 1)
+  if grew_forward { @last += 1 }
+  grew_back = strip.offer(@first - 1)
+  if grew_back { @first -= 1 }
+  grew_forward or grew_back
+}

@@ -1,0 +1,26 @@
+import ./measures { terminal_widths }
+
+// Returns the labels that are chosen for so many terminal columns.
+fn chosen(current: Page, furthest: Page, columns: Int, may_continue: Bool = false) -> Text {
+  labels = choose_labels(Place { current, furthest, may_continue }, terminal_widths, columns + 1)
+  labels.map(label => "{label}").join(" ")
+}
+
+test "room goes to the markers, then the ends, and then the nearest neighbors" {
+  expect chosen(57, 99, 7) == "[57]"
+  expect chosen(57, 99, 8) == "… [57] …"
+  expect chosen(57, 99, 10) == "1 … [57] …"
+  expect chosen(57, 99, 13) == "1 … [57] … 99"
+  expect chosen(57, 99, 16) == "1 … [57] 58 … 99"
+  expect chosen(57, 99, 19) == "1 … 56 [57] 58 … 99"
+}
+
+test "at an end, the neighbors all come from the other side" {
+  expect chosen(1, 99, 12) == "[1] 2 3 … 99"
+  expect chosen(99, 99, 14) == "1 … 97 98 [99]"
+}
+
+test "a list that may continue ends with a marker" {
+  expect chosen(1, 1, 40, may_continue: true) == "[1] …"
+  expect chosen(3, 5, 40, may_continue: true) == "1 2 [3] 4 5 …"
+}
