@@ -2,10 +2,89 @@
 
 pub module
 
+import ./choice { choose_labels }
+import ./label
 import ./measures
-
-pub type DigitWidth = measures.DigitWidth
+import ./row
+import ./strip { Place }
 
 pub type Page = measures.Page
 pub type Width = measures.Width
+pub type DigitWidth = measures.DigitWidth
 pub type Widths = measures.Widths
+pub type Label = label.Label
+pub type Item = row.Item
+pub type Button = row.Button
+pub type Row = row.Row
+
+// The highest page number, which is the largest integer that's safe in JSON and JavaScript.
+export const max_page: Int = measures.max_page
+
+// The widths, in columns, of a row that's printed as `< 1 … 7 [8] 9 >`.
+export const terminal_widths: Widths = measures.terminal_widths
+
+// A number of pages. 0 is taken as 1, since an empty list is still shown on a page.
+pub type PageCount = Int where 0 <= it <= measures.max_page
+
+// What's known about the number of pages.
+pub type Total =
+  | exactly(pages: PageCount)
+  // There are this many, and maybe more.
+  | at_least(pages: PageCount)
+  // Only the current page, and those before it, are known to exist.
+  | unknown
+
+// A list of pages, and the room that there is for its row of links, buttons included.
+pub data Pager { total: Total, widths: Widths, room: Width }
+
+// A page number is below 1, or past the end of the list.
+pub data NoSuchPage { number: Int }
+
+NoSuchPage is Shown {
+  fn text(self) -> Text { "there's no page {@number}" }
+}
+
+// Returns the row to show on page `current`.
+export fn Pager.layout(self, current: Int) -> Row fails NoSuchPage {
+  claim fails == not @total.allows(current)
+
+  @row_at(@total.checked_page(current))
+}
+
+// Returns the least room in which no row overflows, on any page up to `last`.
+export fn least_room(widths: Widths, last: Page) -> Int {
+  current = widths.widest_link(last) + widths.current_extra
+  widths.previous + widths.spacing + current + widths.spacing + widths.next
+}
+
+fn Pager.row_at(self, current: Page) -> Row {
+  place = @total.place_of(current)
+
+  // With a known total, nothing here may depend on the current page, or the next button would move.
+  width = max(@room, least_room(@widths, place.furthest))
+  labels = choose_labels(place, @widths, row.room_for_labels(@widths, width))
+  row.arrange(labels, place, @widths, width)
+}
+
+// Page numbers often come straight from a URL, so a bad one is a failure and not a panic.
+fn Total.checked_page(self, number: Int) -> Page {
+  page = Page.of(number) else fail NoSuchPage { number }
+  if self is :exactly(_) and page > @known_pages() { fail NoSuchPage { number } }
+  page
+}
+
+fn Total.known_pages(self) -> Page {
+  match self {
+    :exactly(pages) | :at_least(pages) => max(pages, 1)
+    :unknown => 1
+  }
+}
+
+fn Total.place_of(self, current: Page) -> Place {
+  Place { current, furthest: max(@known_pages(), current), may_continue: self is not :exactly(_) }
+}
+
+// Whether the list may have a page with this number.
+pub spec fn Total.allows(self, number: Int) -> Bool {
+  number == 1 or 1 < number <= if self is :exactly(pages) { pages } else { max_page }
+}

@@ -1,0 +1,61 @@
+fn in_columns(total: Total, room: Width) -> Pager { Pager { total, widths: terminal_widths, room } }
+
+const pixels = Widths {
+  digits: [9, 5, 8, 8, 10, 8, 8, 7, 9, 8],
+  padding: 12,
+  current_extra: 2,
+  gap: 14,
+  previous: 60,
+  next: 40,
+  spacing: 4,
+}
+
+test "the buttons are at the edges, and the rest is centered between them" {
+  expect Pager { total: :exactly(90), widths: pixels, room: 240 }.layout(41) == Row {
+    previous: Button { target: 40, x: 0, width: 60 },
+    items: [
+      Item { label: :link(1), x: 70, width: 17 },
+      Item { label: :gap(2, 40), x: 91, width: 14 },
+      Item { label: :current(41), x: 109, width: 29 },
+      Item { label: :gap(42, 89), x: 142, width: 14 },
+      Item { label: :link(90), x: 160, width: 29 },
+    ],
+    next: Button { target: 42, x: 200, width: 40 },
+    width: 240,
+  }
+}
+
+test "a button with nowhere to go keeps its place" {
+  pager = in_columns(:exactly(1000), 40)
+  expect pager.layout(1).previous == Button { target: none, x: 0, width: 1 }
+  expect pager.layout(1000).next == Button { target: none, x: 39, width: 1 }
+}
+
+test "with too little room, the row overflows by the same amount on every page" {
+  page = each(1, 99, 1000)
+  row = in_columns(:exactly(1000), 0).layout(page)
+  expect row.width == "< [1000] >".size and row.width == least_room(terminal_widths, 1000)
+  expect row.items.any(item => item.label == :current(page))
+}
+
+test "a page that isn't in the list is refused" {
+  number = each(Int.min_value(), -1, 0, 91, Int.max_value())
+  expect in_columns(:exactly(90), 40).layout(number) fails NoSuchPage { .. }
+  expect in_columns(:unknown, 40).layout(max_page + 1) fails NoSuchPage { .. }
+}
+
+test "an empty list has one page" {
+  expect "{in_columns(:exactly(0), 40).layout(1)}" == "< [1] >"
+  expect in_columns(:exactly(0), 40).layout(2) fails NoSuchPage { number: 2 }
+}
+
+test "with an unknown total, only the next button goes past the known pages" {
+  row = in_columns(each(Total.unknown, Total.at_least(2)), 40).layout(4)
+  expect "{row}" == "< 1 2 3 [4] … >" and row.next.target == 5
+  expect "{in_columns(:at_least(6), 40).layout(4)}" == "< 1 2 3 [4] 5 6 … >"
+}
+
+test "nothing comes after the highest page number" {
+  row = in_columns(:unknown, 26).layout(max_page)
+  expect "{row}" == "< 1 … [9007199254740991] >" and row.next.target is none
+}

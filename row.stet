@@ -1,0 +1,78 @@
+// A finished row, and how its labels get their positions.
+
+import ./label { Label, room_used }
+import ./measures { Page, Widths, max_page }
+import ./strip { Place }
+
+// A link, the current page or a gap marker. `x` is its left edge, measured from the row's.
+pub data Item { label: Label, x: Int, width: Int }
+
+// The previous or next button. With no target it keeps its place, and should be drawn as disabled.
+pub data Button { target: Page?, x: Int, width: Int }
+
+// Everything that a pager draws, from left to right.
+pub data Row { previous: Button, items: List<Item>, next: Button, width: Int }
+
+// A row prints without its positions, as in `< 1 … 7 [8] 9 >`.
+pub Row is Shown {
+  fn text(self) -> Text { "< {@items.map(item => "{item.label}").join(" ")} >" }
+}
+
+// Returns the room that labels have in a row of this width, with a space after the last of them.
+pub fn room_for_labels(widths: Widths, row_width: Int) -> Int {
+  row_width - widths.previous - widths.spacing - widths.next
+}
+
+// Puts the buttons at the row's edges, and centers the labels between them.
+pub fn arrange(labels: [Label], place: Place, widths: Widths, row_width: Int) -> Row {
+  claim result.items.size == labels.size
+  claim every i, item in result.items {
+    item.label == labels[i] and item.width == labels[i].width(widths)
+  }
+
+  claim if labels.size > 0 and room_used(labels, widths) <= room_for_labels(widths, row_width) {
+    result.is_spaced_by(widths.spacing)
+  }
+
+  spare = room_for_labels(widths, row_width) - labels.sum(label => label.advance(widths))
+  start = widths.previous + widths.spacing + spare / 2
+  var items = List<Item>(), x = start
+  for at, label in labels {
+    invariant x == start + room_used(labels[..at], widths)
+    invariant items.size == at
+    invariant if items.last() is some(last) {
+      items[0].x == start and x == last.x + last.width + widths.spacing
+    }
+
+    invariant every i in 1..at {
+      items[i].x == items[i - 1].x + items[i - 1].width + widths.spacing
+    }
+
+    width = label.width(widths)
+    items.push(Item { label, x, width })
+    x += width + widths.spacing
+  }
+
+  before = Page.of(place.current - 1)
+  after = if place.last() == place.current { none } else { Page.of(place.current + 1) }
+  Row {
+    previous: Button { target: before, x: 0, width: widths.previous },
+    items,
+    next: Button { target: after, x: row_width - widths.next, width: widths.next },
+    width: row_width,
+  }
+}
+
+// Everything is inside the row and in order, with at least `spacing` between one thing and the
+// next.
+pub spec fn Row.is_spaced_by(self, spacing: Int) -> Bool {
+  first = @items.first() else return false
+  last = @items[@items.size - 1]
+  @previous.x == 0
+    and @previous.x + @previous.width + spacing <= first.x
+    and (every i in 1..@items.size {
+      @items[i - 1].x + @items[i - 1].width + spacing == @items[i].x
+    })
+    and last.x + last.width + spacing <= @next.x
+    and @next.x + @next.width == @width
+}
