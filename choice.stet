@@ -5,7 +5,7 @@ import ./measures { Page, Widths, max_page }
 import ./strip { Place, Strip, covers_list }
 
 // Chooses a row's labels. `room` has to include a space after the last of them.
-pub fn choose_labels(place: Place, widths: Widths, room: Int) -> List<Label> {
+pub fn choose_labels(place: Place, widths: Widths, room: Size) -> List<Label> {
   claim shows_current(result, place.current)
   claim is_unbroken(result) and stops_at(result, place.furthest)
   claim covers_list(result, place) or result == [:current(place.current)]

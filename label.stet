@@ -36,6 +36,21 @@ pub fn Label.width(self, widths: Widths) -> Int {
 // The room that a label uses up, which includes the space after it.
 pub fn Label.advance(self, widths: Widths) -> Int { @width(widths) + widths.spacing }
 
+pub fn total_advance(labels: [Label], widths: Widths) -> Size {
+  proved require room_used(labels, widths) <= 1 << 56
+  claim result == room_used(labels, widths)
+
+  var total = 0
+  for at, label in labels {
+    invariant total == room_used(labels[..at], widths)
+
+    prove room_used(labels[..at + 1], widths) <= room_used(labels, widths)
+    total += label.advance(widths)
+  }
+
+  total
+}
+
 // Labels print as `7`, `[8]` and `…`.
 pub Label is Shown {
   fn text(self) -> Text {

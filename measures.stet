@@ -3,11 +3,14 @@
 // This is 2^53 - 1, above which a page number wouldn't survive a trip through JSON or JavaScript.
 pub const max_page = 9_007_199_254_740_991
 
+// A width fits in an i32.
+pub const max_width = 2_147_483_647
+
 // Pages are numbered from 1.
 pub type Page = Int where 1 <= it <= max_page
 
-// A width in the caller's own unit, such as pixels or terminal columns. It fits in an i32.
-pub type Width = Int where 0 <= it <= 2_147_483_647
+// A width in the caller's own unit, such as pixels or terminal columns.
+pub type Width = Int where 0 <= it <= max_width
 
 // A digit has to take some room, or there would be no end to the links that fit.
 pub type DigitWidth = Width where it >= 1
@@ -45,7 +48,23 @@ pub const terminal_widths = Widths {
 }
 
 // Returns the width of the link to a page.
-pub fn Widths.link(self, page: Page) -> Int { @link_around(@digits_width(page), digit_count(page)) }
+pub fn Widths.link(self, page: Page) -> Int {
+  claim result == @link_around(@digits_width(page), digit_count(page))
+  claim 1 <= result <= 22 * max_width  // That's 16 digits, 5 separators and the padding.
+
+  proof has_at_most_16_digits(page)
+  var width = @padding, rest: Size = page, count = 0
+  while rest > 0 {
+    invariant count + digit_count(rest) == digit_count(page)
+    invariant width + @digits_width(rest) == @padding + @digits_width(page)
+
+    width += @digits[rest % 10]
+    rest /= 10
+    count += 1
+  }
+
+  max(width + (count - 1) / 3 * @thousands_separator, @min_link)
+}
 
 // Returns a width that's enough for the link to any page up to `last`. It allows for the widest
 // digit in every place, so it's exact when all the digits are equally wide.
@@ -54,33 +73,47 @@ pub fn Widths.widest_link(self, last: Page) -> Int {
     if page <= last { @link(page) <= result }
   }
 
-  count = digit_count(last)
-  @link_around(count * @widest_digit(), count)
+  var widest = @digits[0]
+  for width in @digits { widest = max(widest, width) }
+  uniform = Widths { ..self, digits: [widest; 10] }
+  prove every page: Page {
+    if page <= last { @link(page) <= uniform.link(last) }
+  } by {
+    if page <= last { digits_are_no_wider(self, uniform, page, last) }
+  }
+
+  uniform.link(last)
 }
 
-fn Widths.link_around(self, digits_width: Int, digit_count: Int) -> Int {
+spec fn Widths.link_around(self, digits_width: Int, digit_count: Int) -> Int {
   separators = (digit_count - 1) / 3
   max(digits_width + separators * @thousands_separator + @padding, @min_link)
 }
 
-fn Widths.digits_width(self, number: Size) -> Int {
-  claim 1 <= result <= digit_count(number) * @widest_digit()
-  decreases number
+spec fn Widths.digits_width(self, number: Int) -> Int {
+  claim digit_count(number) <= result <= digit_count(number) * max_width
 
-  if number < 10 { @digits[number] } else { @digits_width(number / 10) + @digits[number % 10] }
+  if number <= 0 { 0 } else { @digits_width(number / 10) + @digits[number % 10] }
 }
 
-fn Widths.widest_digit(self) -> DigitWidth {
-  claim every width in @digits { width <= result }
+spec fn digit_count(number: Int) -> Int {
+  claim result >= 0
 
-  var widest = @digits[0]
-  for width in @digits { widest = max(widest, width) }
-  widest
+  if number <= 0 { 0 } else { digit_count(number / 10) + 1 }
 }
 
-fn digit_count(number: Size) -> Int {
-  claim result >= 1
-  decreases number
+proof fn has_at_most_16_digits(page: Page) {
+  claim 1 <= digit_count(page) <= 16 by { unfold digit_count(page) 17 }
+}
 
-  if number < 10 { 1 } else { digit_count(number / 10) + 1 }
+proof fn digits_are_no_wider(narrow: Widths, wide: Widths, low: Size, high: Size) {
+  require low <= high,
+    every a in narrow.digits {
+      every b in wide.digits { a <= b }
+    }
+
+  claim narrow.digits_width(low) <= wide.digits_width(high)
+    and digit_count(low) <= digit_count(high)
+
+  if low > 0 { digits_are_no_wider(narrow, wide, low / 10, high / 10) }
 }

@@ -2,6 +2,9 @@
 
 pub module
 
+must not panic
+must terminate
+
 import ./choice { choose_labels }
 import ./label
 import ./measures

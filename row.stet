@@ -1,7 +1,7 @@
 // A finished row, and how its labels get their positions.
 
-import ./label { Label, room_used }
-import ./measures { Page, Widths, max_page }
+import ./label { Label, room_used, total_advance }
+import ./measures { Page, Widths }
 import ./strip { Place }
 
 // A link, the current page or a gap marker. `x` is its left edge, measured from the row's.
@@ -19,22 +19,24 @@ pub Row is Shown {
 }
 
 // Returns the room that labels have in a row of this width, with a space after the last of them.
-pub fn room_for_labels(widths: Widths, row_width: Int) -> Int {
+pub fn room_for_labels(widths: Widths, row_width: Size) -> Int {
   row_width - widths.previous - widths.spacing - widths.next
 }
 
 // Puts the buttons at the row's edges, and centers the labels between them.
-pub fn arrange(labels: [Label], place: Place, widths: Widths, row_width: Int) -> Row {
+pub fn arrange(labels: [Label], place: Place, widths: Widths, row_width: Size) -> Row {
+  proved require labels.size > 0
+  proved require room_used(labels, widths) <= room_for_labels(widths, row_width)
   claim result.items.size == labels.size
   claim every i, item in result.items {
     item.label == labels[i] and item.width == labels[i].width(widths)
   }
 
-  claim if labels.size > 0 and room_used(labels, widths) <= room_for_labels(widths, row_width) {
-    result.is_spaced_by(widths.spacing)
-  }
+  claim result.is_spaced_by(widths.spacing) and result.width == row_width
+  claim result.previous.width == widths.previous and result.next.width == widths.next
+  claim result.previous.target == place.before() and result.next.target == place.after()
 
-  spare = room_for_labels(widths, row_width) - labels.sum(label => label.advance(widths))
+  spare = room_for_labels(widths, row_width) - total_advance(labels, widths)
   start = widths.previous + widths.spacing + spare / 2
   var items = List<Item>(), x = start
   for at, label in labels {
@@ -53,12 +55,10 @@ pub fn arrange(labels: [Label], place: Place, widths: Widths, row_width: Int) ->
     x += width + widths.spacing
   }
 
-  before = Page.of(place.current - 1)
-  after = if place.last() == place.current { none } else { Page.of(place.current + 1) }
   Row {
-    previous: Button { target: before, x: 0, width: widths.previous },
+    previous: Button { target: place.before(), x: 0, width: widths.previous },
     items,
-    next: Button { target: after, x: row_width - widths.next, width: widths.next },
+    next: Button { target: place.after(), x: row_width - widths.next, width: widths.next },
     width: row_width,
   }
 }

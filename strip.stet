@@ -1,7 +1,9 @@
 // A row that's being filled. It starts as the current page between two gaps, and each link that's
 // added splits a gap. The rules are kept here, so that links can be offered in any order.
 
-import ./label { Label, has_no_needless_gap, is_unbroken, stops_at, room_used, shows_current }
+import ./label {
+  Label, has_no_needless_gap, is_unbroken, stops_at, room_used, shows_current, total_advance,
+}
 import ./measures { Page, Widths, max_page }
 
 // Where the reader is. `furthest` is the last page that's known to exist.
@@ -12,13 +14,19 @@ pub fn Place.last(self) -> Page? {
   if @may_continue { none } else { @furthest }
 }
 
+pub fn Place.before(self) -> Page? { Page.of(@current - 1) }
+
+pub fn Place.after(self) -> Page? {
+  if @last() == @current { none } else { Page.of(@current + 1) }
+}
+
 pub type Strip {
   pub readonly place: Place,
   pub readonly widths: Widths,
-  pub readonly room: Int,
+  pub readonly room: Size,
   pub readonly labels: List<Label>,
   // This starts out above `room` if there isn't even room for the first gap markers.
-  pub readonly used: Int,
+  pub readonly used: Size,
 }
   claim @used == room_used(@labels, @widths)
   claim is_unbroken(@labels)
@@ -37,9 +45,9 @@ pub spec fn covers_list(labels: [Label], place: Place) -> Bool {
     and labels[labels.size - 1].last_page() == (place.last() else max_page)
 }
 
-pub fn Strip.new(place: Place, widths: Widths, room: Int) -> Strip {
+pub fn Strip.new(place: Place, widths: Widths, room: Size) -> Strip {
   labels = split_gap(1, place.last(), :current(place.current))
-  used = labels.sum(label => label.advance(widths))
+  used = total_advance(labels, widths)
   Strip { place, widths, room, labels, used }
 }
 
@@ -50,7 +58,7 @@ pub fn Strip.offer(edit self, number: Int) -> ignorable Bool {
   :gap(first, last) = @labels[at] else return true
 
   parts = split_gap(first, last, :link(number))
-  used = @used - @labels[at].advance(@widths) + parts.sum(label => label.advance(@widths))
+  used = @used - @labels[at].advance(@widths) + total_advance(parts, @widths)
   if used > @room { return false }
 
   @labels.replace_range(at, at + 1, parts)

@@ -1,6 +1,6 @@
 import ./measures { terminal_widths }
 
-fn at_page(current: Page, room: Int, may_continue: Bool = false) -> Strip {
+fn at_page(current: Page, room: Size, may_continue: Bool = false) -> Strip {
   Strip(Place { current, furthest: 99, may_continue }, terminal_widths, room)
 }
 
