@@ -41,3 +41,40 @@ fn Neighbors.widen(edit self, edit strip: Strip) -> ignorable Bool {
   if grew_back { @first -= 1 }
   grew_forward or grew_back
 }
+
+// Returns the room that it takes to show every page up to `last`, or none if that's above `room`.
+pub fn room_for_all(last: Page, widths: Widths, room: Size) -> Size? {
+  claim if result is some(needed) {
+    needed <= room and needed == widths.current_extra + room_for_links(last, widths)
+  }
+
+  var needed: Int = widths.current_extra
+  for page in 1..last + 1 {
+    invariant needed == widths.current_extra + room_for_links(page - 1, widths)
+
+    needed += widths.link(page) + widths.spacing
+    if needed > room { return none }
+  }
+
+  needed
+}
+
+// Returns a label for every page that's known to exist.
+pub fn all_labels(place: Place) -> List<Label> {
+  claim result.size == place.furthest
+  claim every i, label in result { label == label_for(i + 1, place.current) }
+
+  List.filled_by(place.furthest, i => label_for(i + 1, place.current))
+}
+
+fn label_for(page: Page, current: Page) -> Label {
+  if page == current { :current(page) } else { :link(page) }
+}
+
+pub spec fn room_for_links(last: Int, widths: Widths) -> Int {
+  if Page.of(last) is some(page) {
+    room_for_links(last - 1, widths) + widths.link(page) + widths.spacing
+  } else {
+    0
+  }
+}

@@ -5,7 +5,7 @@ pub module
 must not panic
 must terminate
 
-import ./choice { choose_labels }
+import ./choice { all_labels, choose_labels, room_for_all }
 import ./label
 import ./measures
 import ./row
@@ -63,10 +63,15 @@ export fn least_room(widths: Widths, last: Page) -> Int {
 fn Pager.row_at(self, current: Page) -> Row {
   place = @total.place_of(current)
 
-  // With a known total, nothing here may depend on the current page, or the next button would move.
+  // With a known total, the row's width mustn't depend on the current page, or a button would move.
   width = max(@room, least_room(@widths, place.furthest))
-  labels = choose_labels(place, @widths, row.room_for_labels(@widths, width))
-  row.arrange(labels, place, @widths, width)
+  room = row.room_for_labels(@widths, width)
+  if not place.may_continue and room_for_all(place.furthest, @widths, room) is some(needed) {
+    // A short list gives back what it doesn't need, so that its buttons stay beside its links.
+    row.arrange(all_labels(place), place, @widths, width - (room - needed))
+  } else {
+    row.arrange(choose_labels(place, @widths, room), place, @widths, width)
+  }
 }
 
 // Page numbers often come straight from a URL, so a bad one is a failure and not a panic.

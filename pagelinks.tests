@@ -38,6 +38,16 @@ test "with too little room, the row overflows by the same amount on every page" 
   expect row.items.any(item => item.label == :current(page))
 }
 
+test "a short list takes only the width that it needs" {
+  row = in_columns(:exactly(3), 80).layout(each(1..=3))
+  expect row.width == "< 1 [2] 3 >".size and row.items[0].x == 2
+}
+
+test "every page is shown if they all fit, even where a marker wouldn't" {
+  pager = Pager { total: :exactly(7), widths: Widths { ..terminal_widths, gap: 9 }, room: 19 }
+  expect "{pager.layout(4)}" == "< 1 2 3 [4] 5 6 7 >"
+}
+
 test "a page that isn't in the list is refused" {
   number = each(Int.min_value(), -1, 0, 91, Int.max_value())
   expect in_columns(:exactly(90), 40).layout(number) fails NoSuchPage { .. }
