@@ -1,8 +1,12 @@
 // Decides what the room between the buttons is spent on.
 
+import ./jumps { jump_back, jump_forward, strides }
 import ./label { Label, has_no_needless_gap, is_unbroken, room_used, shows_current, stops_at }
 import ./measures { Page, Widths, max_page }
 import ./strip { Place, Strip, covers_list }
+
+// Each side is offered one more neighbor, and then this many jumps, until the jumps run out.
+const jumps_per_neighbor = 3
 
 // Chooses a row's labels. `room` has to include a space after the last of them.
 pub fn choose_labels(place: Place, widths: Widths, room: Size) -> List<Label> {
@@ -26,7 +30,14 @@ fn offer_links(edit strip: Strip) {
   strip.offer(1)
   strip.offer(strip.place.furthest)
 
-  var neighbors = Neighbors { first: strip.place.current, last: strip.place.current }
+  current = strip.place.current
+  var neighbors = Neighbors { first: current, last: current }
+  for rank, stride in strides(strip.place.furthest) {
+    if rank % jumps_per_neighbor == 0 { neighbors.widen(edit strip) }
+    strip.offer(jump_forward(current, stride))
+    strip.offer(jump_back(current, stride))
+  }
+
   while neighbors.widen(edit strip) { decreases neighbors.first + (max_page - neighbors.last) }
 }
 

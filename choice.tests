@@ -24,3 +24,14 @@ test "a list that may continue ends with a marker" {
   expect chosen(1, 1, 40, may_continue: true) == "[1] …"
   expect chosen(3, 5, 40, may_continue: true) == "1 2 [3] 4 5 …"
 }
+
+test "more room brings rounder pages from further away" {
+  expect chosen(2347, 5000, 36) == "1 … 2346 [2347] 2348 … 2400 … 5000"
+  expect chosen(2347, 5000, 56) == "1 … 2300 … 2340 … 2346 [2347] 2348 … 2350 … 2400 … 5000"
+  expect chosen(2347, 5000, 76)
+    == "1 … 2000 … 2300 … 2340 … 2346 [2347] 2348 2349 2350 … 2400 … 3000 … 5000"
+}
+
+test "with an unknown total, jumps go back over the pages that are known" {
+  expect chosen(2347, 2347, 41, may_continue: true) == "1 … 2000 … 2300 … 2340 … 2346 [2347] …"
+}
