@@ -2,6 +2,8 @@
 
 pub module
 
+part clicks
+
 must not panic
 must terminate
 

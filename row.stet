@@ -18,6 +18,14 @@ pub Row is Shown {
   fn text(self) -> Text { "< {@items.map(item => "{item.label}").join(" ")} >" }
 }
 
+// Returns the pages that are one click away, by a button or a link. A page may appear twice.
+pub fn Row.targets(self) -> List<Page> {
+  var pages = @items.filter_map(item => if item.label is :link(page) { page } else { none })
+  if @previous.target is some(page) { pages.push(page) }
+  if @next.target is some(page) { pages.push(page) }
+  pages
+}
+
 // Returns the room that labels have in a row of this width, with a space after the last of them.
 pub fn room_for_labels(widths: Widths, row_width: Size) -> Int {
   row_width - widths.previous - widths.spacing - widths.next
