@@ -1,6 +1,6 @@
 // Round page numbers at increasing distances from the reader.
 
-import ./measures { Page }
+import ./measures { Page, max_digits }
 
 // A jump leads to a multiple of its stride, which is one of 5, 10, 20, 50, 100 and so on.
 pub type Stride = Page
@@ -30,8 +30,12 @@ pub fn jump_back(current: Page, stride: Stride) -> Int {
 }
 
 fn tenfold(shortest: Stride, limit: Page) -> List<Stride> {
+  claim result.size <= max_digits
+
   var series = List<Stride>(), stride: Int = shortest
   while stride < limit {
+    invariant series.size <= max_digits and stride >= 10.pow(series.size)
+
     series.push(stride)
     stride *= 10
   }
@@ -42,6 +46,8 @@ fn tenfold(shortest: Stride, limit: Page) -> List<Stride> {
 // Reorders rising strides so that the first few are spread over all the distances. If there's room
 // for just one jump in 10,000 pages, a stride of 100 saves far more clicks than 10 or 1,000 would.
 fn middle_first(rising: [Stride]) -> List<Stride> {
+  require rising.size <= max_digits
+
   var spread = List<Stride>(), parts = 1
   while parts <= rising.size {
     // Each pass cuts the series into twice as many parts, and takes the strides at the new cuts.

@@ -2,9 +2,13 @@
 
 // This is 2^53 - 1, above which a page number wouldn't survive a trip through JSON or JavaScript.
 pub const max_page = 9_007_199_254_740_991
+pub const max_digits = 16
 
 // A width fits in an i32.
 pub const max_width = 2_147_483_647
+
+// A link has its digits, up to five separators and its padding.
+const max_link = (max_digits + 5 + 1) * max_width
 
 // Pages are numbered from 1.
 pub type Page = Int where 1 <= it <= max_page
@@ -50,9 +54,9 @@ pub const terminal_widths = Widths {
 // Returns the width of the link to a page.
 pub fn Widths.link(self, page: Page) -> Int {
   claim result == @link_around(@digits_width(page), digit_count(page))
-  claim 1 <= result <= 22 * max_width  // That's 16 digits, 5 separators and the padding.
+  claim 1 <= result <= max_link
 
-  proof has_at_most_16_digits(page)
+  proof digits_are_limited(page)
   var width = @padding, rest: Size = page, count = 0
   while rest > 0 {
     invariant count + digit_count(rest) == digit_count(page)
@@ -69,6 +73,7 @@ pub fn Widths.link(self, page: Page) -> Int {
 // Returns a width that's enough for the link to any page up to `last`. It allows for the widest
 // digit in every place, so it's exact when all the digits are equally wide.
 pub fn Widths.widest_link(self, last: Page) -> Int {
+  claim 1 <= result <= max_link
   claim every page: Page {
     if page <= last { @link(page) <= result }
   }
@@ -102,8 +107,8 @@ spec fn digit_count(number: Int) -> Int {
   if number <= 0 { 0 } else { digit_count(number / 10) + 1 }
 }
 
-proof fn has_at_most_16_digits(page: Page) {
-  claim 1 <= digit_count(page) <= 16 by { unfold digit_count(page) 17 }
+proof fn digits_are_limited(page: Page) {
+  claim 1 <= digit_count(page) <= max_digits by { unfold digit_count(page) 17 }
 }
 
 proof fn digits_are_no_wider(narrow: Widths, wide: Widths, low: Size, high: Size) {
