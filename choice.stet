@@ -12,7 +12,8 @@ const jumps_per_neighbor = 3
 pub fn choose_labels(place: Place, widths: Widths, room: Size) -> List<Label> {
   claim shows_current(result, place.current)
   claim is_unbroken(result) and stops_at(result, place.furthest)
-  claim covers_list(result, place) or result == [:current(place.current)]
+  claim covers_list(result, place)
+    or (result.size == 1 and room < room_with_markers(place.current, widths))
   claim has_no_needless_gap(result, widths, room)
   claim if Label.current(place.current).advance(widths) <= room {
     room_used(result, widths) <= room
@@ -26,6 +27,8 @@ pub fn choose_labels(place: Place, widths: Widths, room: Size) -> List<Label> {
 
 // Offers pages in order of their use to the reader.
 fn offer_links(edit strip: Strip) {
+  claim identical(strip, old strip) or strip.used <= strip.room
+
   // The ends come first, since the buttons already lead to the nearest neighbors.
   strip.offer(1)
   strip.offer(strip.place.furthest)
@@ -55,15 +58,18 @@ fn Neighbors.widen(edit self, edit strip: Strip) -> ignorable Bool {
 
 // Returns the room that it takes to show every page up to `last`, or none if that's above `room`.
 pub fn room_for_all(last: Page, widths: Widths, room: Size) -> Size? {
+  claim (result is none) == (widths.current_extra + room_for_links(last, widths) > room)
   claim if result is some(needed) {
-    needed <= room and needed == widths.current_extra + room_for_links(last, widths)
+    needed == widths.current_extra + room_for_links(last, widths)
   }
 
   var needed: Int = widths.current_extra
   for page in 1..last + 1 {
     invariant needed == widths.current_extra + room_for_links(page - 1, widths)
+    invariant page == 1 or needed <= room
 
     needed += widths.link(page) + widths.spacing
+    proof more_links_take_more_room(page, last, widths)
     if needed > room { return none }
   }
 
@@ -72,7 +78,7 @@ pub fn room_for_all(last: Page, widths: Widths, room: Size) -> Size? {
 
 // Returns a label for every page that's known to exist.
 pub fn all_labels(place: Place) -> List<Label> {
-  claim result.size == place.furthest
+  claim result.size == place.furthest and result[place.current - 1] == :current(place.current)
   claim every i, label in result { label == label_for(i + 1, place.current) }
 
   List.filled_by(place.furthest, i => label_for(i + 1, place.current))
@@ -82,10 +88,22 @@ fn label_for(page: Page, current: Page) -> Label {
   if page == current { :current(page) } else { :link(page) }
 }
 
+// The room for the current page with a marker on each side.
+pub spec fn room_with_markers(current: Page, widths: Widths) -> Int {
+  Label.current(current).advance(widths) + 2 * (widths.gap + widths.spacing)
+}
+
 pub spec fn room_for_links(last: Int, widths: Widths) -> Int {
   if Page.of(last) is some(page) {
     room_for_links(last - 1, widths) + widths.link(page) + widths.spacing
   } else {
     0
   }
+}
+
+proof fn more_links_take_more_room(fewer: Page, more: Page, widths: Widths) {
+  require fewer <= more
+  claim room_for_links(fewer, widths) <= room_for_links(more, widths)
+
+  if fewer < more { more_links_take_more_room(fewer, more - 1, widths) }
 }

@@ -7,11 +7,11 @@ part clicks
 must not panic
 must terminate
 
-import ./choice { all_labels, choose_labels, room_for_all }
+import ./choice { all_labels, choose_labels, room_for_all, room_for_links, room_with_markers }
 import ./label
 import ./measures
 import ./row
-import ./strip { Place }
+import ./strip { Place, covers_list }
 
 pub type Page = measures.Page
 pub type Width = measures.Width
@@ -63,6 +63,24 @@ export fn least_room(widths: Widths, last: Page) -> Int {
 }
 
 fn Pager.row_at(self, current: Page) -> Row {
+  spec here = @total.place_of(current)
+
+  claim label.shows_current(result.labels(), current)
+  claim label.is_unbroken(result.labels()) and label.stops_at(result.labels(), here.furthest)
+  claim covers_list(result.labels(), here)
+    or (result.items.size == 1
+      and row.room_for_labels(@widths, @room) < room_with_markers(current, @widths))
+  claim label.has_no_needless_gap(
+    result.labels(),
+    @widths,
+    row.room_for_labels(@widths, max(@room, result.width)),
+  )
+  claim label.room_used(result.labels(), @widths) <= row.room_for_labels(@widths, result.width)
+  claim every item in result.items { item.width == item.label.width(@widths) }
+  claim result.previous.width == @widths.previous and result.next.width == @widths.next
+  claim result.previous.target == here.before() and result.next.target == here.after()
+  claim result.is_spaced_by(@widths.spacing) and result.width == @row_width(here.furthest)
+
   place = @total.place_of(current)
 
   // With a known total, the row's width mustn't depend on the current page, or a button would move.
@@ -97,4 +115,11 @@ fn Total.place_of(self, current: Page) -> Place {
 // Whether the list may have a page with this number.
 pub spec fn Total.allows(self, number: Int) -> Bool {
   number == 1 or 1 < number <= if self is :exactly(pages) { pages } else { max_page }
+}
+
+spec fn Pager.row_width(self, furthest: Page) -> Int {
+  allowed = max(@room, least_room(@widths, furthest))
+  buttons = @widths.previous + @widths.spacing + @widths.next
+  with_every_page = buttons + @widths.current_extra + room_for_links(furthest, @widths)
+  if @total is :exactly(_) { min(allowed, with_every_page) } else { allowed }
 }

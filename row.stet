@@ -35,11 +35,8 @@ pub fn room_for_labels(widths: Widths, row_width: Size) -> Int {
 pub fn arrange(labels: [Label], place: Place, widths: Widths, row_width: Size) -> Row {
   proved require labels.size > 0
   proved require room_used(labels, widths) <= room_for_labels(widths, row_width)
-  claim result.items.size == labels.size
-  claim every i, item in result.items {
-    item.label == labels[i] and item.width == labels[i].width(widths)
-  }
-
+  claim result.labels() == labels
+  claim every item in result.items { item.width == item.label.width(widths) }
   claim result.is_spaced_by(widths.spacing) and result.width == row_width
   claim result.previous.width == widths.previous and result.next.width == widths.next
   claim result.previous.target == place.before() and result.next.target == place.after()
@@ -49,7 +46,7 @@ pub fn arrange(labels: [Label], place: Place, widths: Widths, row_width: Size) -
   var items = List<Item>(), x = start
   for at, label in labels {
     invariant x == start + room_used(labels[..at], widths)
-    invariant items.size == at
+    invariant items.size == at and every i in 0..at { items[i].label == labels[i] }
     invariant if items.last() is some(last) {
       items[0].x == start and x == last.x + last.width + widths.spacing
     }
@@ -70,6 +67,8 @@ pub fn arrange(labels: [Label], place: Place, widths: Widths, row_width: Size) -
     width: row_width,
   }
 }
+
+pub spec fn Row.labels(self) -> [Label] { @items.map(item => item.label) }
 
 // Everything is inside the row and in order, with at least `spacing` between one thing and the
 // next.

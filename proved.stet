@@ -1,0 +1,143 @@
+// The package's rules, stated about the rows that a caller gets. This file is only here for its
+// proofs. `layout` itself claims that it returns a row for every page of the list.
+
+import ./label { Label, is_unbroken, room_used }
+import ./pagelinks { Page, Pager, Row, Total, least_room }
+
+pub proof fn current_page_is_always_shown(pager: Pager, current: Page) {
+  claim if pager.layout(current) returns row {
+    (any item in row.items { item.label == :current(current) }) and every item in row.items {
+      if item.label is :current(page) { page == current }
+    }
+  }
+}
+
+// This covers the pages that markers hide, as well as those that are shown.
+pub proof fn pages_strictly_increase(pager: Pager, current: Page) {
+  claim if pager.layout(current) returns row {
+    every j in 0..row.items.size {
+      every i in 0..j {
+        row.items[i].label.last_page() < row.items[j].label.first_page()
+      }
+    }
+  }
+
+  if pager.layout(current) returns row {
+    prove every j in 0..row.items.size {
+      every i in 0..j {
+        row.items[i].label.last_page() < row.items[j].label.first_page()
+      }
+    } by {
+      unbroken_labels_increase(row.labels(), i, j)
+    }
+  }
+}
+
+proof fn unbroken_labels_increase(labels: [Label], i: Int, j: Int) {
+  require is_unbroken(labels), 0 <= i < j < labels.size
+  claim labels[i].last_page() < labels[j].first_page()
+
+  if i + 1 < j { unbroken_labels_increase(labels, i, j - 1) }
+}
+
+// The link is wider than its marker, and swapping them would overflow the room.
+pub proof fn no_marker_hides_one_page_that_would_fit(pager: Pager, current: Page) {
+  claim if pager.layout(current) returns row {
+    every item in row.items {
+      if item.label is :gap(first, last) and last == first {
+        extra = pager.widths.link(first) - item.width
+        extra > 0 and packed_width(row, pager.widths.spacing) + extra > pager.room
+      }
+    }
+  }
+
+  if pager.layout(current) returns row {
+    prove row.items.sum(item => item.width + pager.widths.spacing)
+      == room_used(row.labels(), pager.widths)
+  }
+}
+
+pub proof fn buttons_never_move(pager: Pager, one: Page, other: Page) {
+  require pager.total is :exactly(_)
+
+  claim if pager.layout(one) returns a and pager.layout(other) returns b {
+    a.previous.x == b.previous.x
+      and a.previous.width == b.previous.width
+      and a.next.x == b.next.x
+      and a.next.width == b.next.width
+  }
+}
+
+pub proof fn everything_has_its_measured_width(pager: Pager, current: Page) {
+  spec widths = pager.widths
+
+  claim if pager.layout(current) returns row {
+    row.previous.width == widths.previous
+      and row.next.width == widths.next
+      and every item in row.items {
+        item.width == match item.label {
+          :link(page) => widths.link(page)
+          :current(page) => widths.link(page) + widths.current_extra
+          :gap(_, _) => widths.gap
+        }
+      }
+  }
+}
+
+pub proof fn everything_fits(pager: Pager, current: Page) {
+  claim if pager.layout(current) returns row {
+    row.is_spaced_by(pager.widths.spacing)
+      and row.width <= max(pager.room, least_room(pager.widths, last_known(pager.total, current)))
+  }
+}
+
+pub proof fn links_lead_to_known_pages(pager: Pager, current: Page) {
+  claim if pager.layout(current) returns row {
+    every item in row.items {
+      if item.label is :link(page) { page <= last_known(pager.total, current) }
+    }
+  }
+}
+
+pub proof fn buttons_move_by_one_page(pager: Pager, current: Page) {
+  claim if pager.layout(current) returns row {
+    if row.previous.target is some(page) { page == current - 1 } else { current == 1 }
+  }
+
+  claim if pager.layout(current) returns row {
+    (row.next.target is not none) == pager.total.allows(current + 1)
+      and if row.next.target is some(page) { page == current + 1 }
+  }
+}
+
+// Every page is shown or under a marker, unless the current page has no room for markers beside it.
+pub proof fn skipped_pages_are_marked(pager: Pager, current: Page) {
+  claim if pager.layout(current) returns row {
+    (every item in row.items { item.label.first_page() <= item.label.last_page() })
+      and every i in 1..row.items.size {
+        row.items[i].label.first_page() == row.items[i - 1].label.last_page() + 1
+      }
+  }
+
+  claim if pager.layout(current) returns row {
+    markers = 2 * (pager.widths.gap + pager.widths.spacing)
+    is_cramped =
+      row.items.size == 1 and packed_width(row, pager.widths.spacing) + markers > pager.room
+    first = row.items[0].label.first_page()
+    last = row.items[row.items.size - 1].label.last_page()
+    is_cramped or (first == 1 and not pager.total.allows(last + 1))
+  }
+}
+
+// The last page that's known to exist, given that the reader is on `current`.
+pub spec fn last_known(total: Total, current: Page) -> Page {
+  match total {
+    :exactly(pages) | :at_least(pages) => max(pages, current)
+    :unknown => current
+  }
+}
+
+// A row's width without its spare room.
+pub spec fn packed_width(row: Row, spacing: Int) -> Int {
+  row.previous.width + spacing + row.items.sum(item => item.width + spacing) + row.next.width
+}
