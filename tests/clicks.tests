@@ -1,5 +1,6 @@
+import arrays
 import pagelinks {
-  NoSuchPage, Pager, SearchTooLong, Total, Width, Widths, max_page, terminal_widths,
+  DigitWidth, NoSuchPage, Pager, SearchTooLong, Total, Width, Widths, max_page, terminal_widths,
 }
 
 fn in_columns(total: Total, room: Width) -> Pager { Pager { total, widths: terminal_widths, room } }
@@ -65,4 +66,19 @@ test "every count in a small list is the shortest path" {
   for from in 1..=45 {
     for to in 1..=45 { expect pager.clicks(from, to) == best[from][to] }
   }
+}
+
+type Small = Int where 1 <= it <= 6
+type SmallPage = Int where 1 <= it <= 60
+
+test "uneven widths give the shortest path too" (
+  digits: [Small; 10],
+  gap: Small,
+  room: u8,
+  from: SmallPage,
+) {
+  widths = Widths { ..terminal_widths, digits: arrays.map(digits, width => DigitWidth(width)), gap }
+  pager = Pager { total: :exactly(60), widths, room }
+  best = clicks_table(pager, 60)
+  for to in 1..=60 { expect pager.clicks(from, to) == best[from][to] }
 }
