@@ -1,0 +1,38 @@
+// Draws some pagers in a terminal, with each label at the position that the package gave it.
+
+import pagelinks { Pager, Row, terminal_widths }
+
+fn write_at(edit line: Text, x: Int, text: Str) { line = line.pad_end(x) + text }
+
+fn draw(row: Row) -> Text {
+  var line = ""
+  write_at(edit line, row.previous.x, if row.previous.target is none { "·" } else { "<" })
+  for item in row.items {
+    text = match item.label {
+      :link(page) => "{page}"
+      :current(page) => "[{page}]"
+      :gap(_, _) => "…"
+    }
+
+    write_at(edit line, item.x, text)
+  }
+
+  write_at(edit line, row.next.x, if row.next.target is none { "·" } else { ">" })
+  line
+}
+
+fn main() {
+  pager = Pager { total: :exactly(5000), widths: terminal_widths, room: 60 }
+  Console.print("The buttons stay still as the reader advances.")
+  for page in [1, 9, 10, 99, 100, 2347, 2348, 5000] { Console.print(draw(pager.layout(page))) }
+
+  Console.print("\nWith an unknown total, links only lead to pages that are known to exist.")
+  endless = Pager { ..pager, total: :unknown }
+  for page in [1, 12, 2347] { Console.print(draw(endless.layout(page))) }
+
+  for room in [24, 40, 60, 80] {
+    resized = Pager { ..pager, room }
+    Console.print("\nIn {room} columns, page 3862 is {resized.clicks(2347, 3862)} clicks away.")
+    Console.print(draw(resized.layout(2347)))
+  }
+}

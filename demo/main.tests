@@ -1,0 +1,14 @@
+import system { FakeLog, FakeStdout }
+
+test "a row is drawn at its positions" {
+  pager = Pager { total: :exactly(5000), widths: terminal_widths, room: 40 }
+  expect draw(pager.layout(1)) == "· [1] 2 3 4 5 … 10 … 100 … 1000 … 5000 >"
+  expect draw(pager.layout(2347)) == "<  1 … 2346 [2347] 2348 … 2400 … 5000  >"
+}
+
+test "the demo runs to its end" {
+  var stdout = FakeStdout.new()
+  code = with Console = edit stdout, Log = FakeLog.new() { main() }
+  expect code == 0
+  expect stdout.out.utf8_lossy().contains("In 80 columns, page 3862 is 7 clicks away.")
+}
