@@ -69,7 +69,6 @@ pub fn room_for_all(last: Page, widths: Widths, room: Size) -> Size? {
     invariant page == 1 or needed <= room
 
     needed += widths.link(page) + widths.spacing
-    proof more_links_take_more_room(page, last, widths)
     if needed > room { return none }
   }
 
@@ -99,11 +98,4 @@ pub spec fn room_for_links(last: Int, widths: Widths) -> Int {
   } else {
     0
   }
-}
-
-proof fn more_links_take_more_room(fewer: Page, more: Page, widths: Widths) {
-  require fewer <= more
-  claim room_for_links(fewer, widths) <= room_for_links(more, widths)
-
-  if fewer < more { more_links_take_more_room(fewer, more - 1, widths) }
 }

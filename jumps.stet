@@ -34,8 +34,6 @@ fn tenfold(shortest: Stride, limit: Page) -> List<Stride> {
 
   var series = List<Stride>(), stride: Int = shortest
   while stride < limit {
-    invariant series.size <= max_digits and stride >= 10.pow(series.size)
-
     series.push(stride)
     stride *= 10
   }

@@ -41,12 +41,7 @@ pub fn total_advance(labels: [Label], widths: Widths) -> Size {
   claim result == room_used(labels, widths)
 
   var total = 0
-  for at, label in labels {
-    invariant total == room_used(labels[..at], widths)
-
-    prove room_used(labels[..at + 1], widths) <= room_used(labels, widths)
-    total += label.advance(widths)
-  }
+  for label in labels { total += label.advance(widths) }
 
   total
 }

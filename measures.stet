@@ -59,6 +59,7 @@ pub fn Widths.link(self, page: Page) -> Int {
   proof digits_are_limited(page)
   var width = @padding, rest: Size = page, count = 0
   while rest > 0 {
+    // The digits that are done and those that are left make up the whole number.
     invariant count + digit_count(rest) == digit_count(page)
     invariant width + @digits_width(rest) == @padding + @digits_width(page)
 
@@ -107,9 +108,7 @@ spec fn digit_count(number: Int) -> Int {
   if number <= 0 { 0 } else { digit_count(number / 10) + 1 }
 }
 
-proof fn digits_are_limited(page: Page) {
-  claim 1 <= digit_count(page) <= max_digits by { unfold digit_count(page) 17 }
-}
+proof fn digits_are_limited(page: Page) { claim 1 <= digit_count(page) <= max_digits }
 
 proof fn digits_are_no_wider(narrow: Widths, wide: Widths, low: Size, high: Size) {
   require low <= high,

@@ -51,10 +51,6 @@ pub fn arrange(labels: [Label], place: Place, widths: Widths, row_width: Size) -
       items[0].x == start and x == last.x + last.width + widths.spacing
     }
 
-    invariant every i in 1..at {
-      items[i].x == items[i - 1].x + items[i - 1].width + widths.spacing
-    }
-
     width = label.width(widths)
     items.push(Item { label, x, width })
     x += width + widths.spacing

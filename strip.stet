@@ -2,7 +2,7 @@
 // added splits a gap. The rules are kept here, so that links can be offered in any order.
 
 import ./label {
-  Label, has_no_needless_gap, is_unbroken, stops_at, room_used, shows_current, total_advance,
+  Label, has_no_needless_gap, is_unbroken, room_used, shows_current, stops_at, total_advance,
 }
 import ./measures { Page, Widths, max_page }
 
