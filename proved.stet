@@ -12,6 +12,14 @@ pub proof fn current_page_is_always_shown(pager: Pager, current: Page) {
   }
 }
 
+// The rules below read labels through these two methods, which the code uses too.
+pub proof fn labels_stand_for_their_own_pages(page: Page, last: Page) {
+  claim Label.link(page).first_page() == page and Label.link(page).last_page() == page
+  claim Label.current(page).first_page() == page and Label.current(page).last_page() == page
+  claim Label.gap(page, last).first_page() == page and Label.gap(page, last).last_page() == last
+  claim Label.gap(page, none).first_page() == page and Label.gap(page, none).last_page() >= last
+}
+
 // This covers the pages that markers hide, as well as those that are shown.
 pub proof fn pages_strictly_increase(pager: Pager, current: Page) {
   claim if pager.layout(current) returns row {
