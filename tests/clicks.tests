@@ -1,6 +1,5 @@
-import arrays
 import pagelinks {
-  DigitWidth, NoSuchPage, Pager, SearchTooLong, Total, Width, Widths, max_page, terminal_widths,
+  NoSuchPage, Pager, SearchTooLong, Total, Width, Widths, max_page, terminal_widths,
 }
 
 fn in_columns(total: Total, room: Width) -> Pager { Pager { total, widths: terminal_widths, room } }
@@ -77,7 +76,8 @@ test "uneven widths give the shortest path too" (
   room: u8,
   from: SmallPage,
 ) {
-  widths = Widths { ..terminal_widths, digits: arrays.map(digits, width => DigitWidth(width)), gap }
+  var widths = Widths { ..terminal_widths, gap }
+  for digit, width in digits { widths.digits[digit] = width }
   pager = Pager { total: :exactly(60), widths, room }
   best = clicks_table(pager, 60)
   for to in 1..=60 { expect pager.clicks(from, to) == best[from][to] }
