@@ -23,6 +23,12 @@ pub type DigitWidth = Width where it >= 1
 pub data Widths {
   // The digits 0 to 9, in that order.
   digits: [DigitWidth; 10],
+  // The whole gap marker.
+  gap: Width,
+  // The whole previous button.
+  previous: Width,
+  // The whole next button.
+  next: Width,
   // The separator between groups of three digits, if labels are written as in 12,500.
   thousands_separator: Width = 0,
   // What a link adds to its label, on both sides together.
@@ -31,12 +37,6 @@ pub data Widths {
   min_link: Width = 0,
   // How much wider the current page is than its link would be, as for brackets or bold type.
   current_extra: Width = 0,
-  // The whole gap marker.
-  gap: Width,
-  // The whole previous button.
-  previous: Width,
-  // The whole next button.
-  next: Width,
   // The space between any two things in the row.
   spacing: Width = 0,
 }
