@@ -1,7 +1,7 @@
 # Notes
 
 ## Open questions
-- **What if the room can't hold the current page and the two buttons?** SPEC.md says that the current page is always shown, so the row overflows, and isn't refused. It takes the least room that suits every page of the list, so that the buttons still don't move.
+- **What if the room can't hold the current page and the two buttons?** SPEC.md says that the current page is always shown, so the row overflows, and isn't refused. It takes `least_room`, which suits every page of the list, so that the buttons still don't move.
 - **What is "the same room" that a single page's link would fit in?** It could be the marker's own width, or the row's. We take the row's, which asks more and covers both.
 - **Where may links lead when the total is unknown?** Only to pages that are known to exist, and the caller can say that there are at least so many. The next button alone goes further.
 
@@ -13,3 +13,11 @@
 5. Nothing overlaps, and the row stays inside my room unless that's below the least room.
 6. No link leads to a page that isn't known to exist, and pages that are skipped between two links are always marked.
 7. The click count is the fewest clicks that really get me from one page to the other.
+
+## Other rules
+- If there's room for only one of a pair of neighbors or jumps, the forward one gets it. Of the two ends, page 1 does.
+- A jump leads to the nearest multiple of its stride that's at least two pages away.
+- Strides are tried in three groups: powers of ten, then 5, 50, 500 and so on, and then 20, 200 and so on. Each group starts with its middle stride for the list's length.
+- Each side is offered one more neighbor for every three jumps, and neighbors get the room that's left at the end.
+- A link that doesn't fit is skipped, and a later one that's narrower may still be shown.
+- If the spare room is odd, the extra unit goes on the right.

@@ -1,3 +1,74 @@
 # pagelinks
 
-Chooses which page numbers and gaps a pager shows in a measured width.
+Chooses which page numbers and gaps a pager shows in a measured width. It spends the room on the two ends, the current page's neighbors and increasingly distant round numbers, and gives everything a position. The buttons stay still as the reader advances. Here are 5,000 pages in 60 columns:
+
+    < 1 … 5 6 7 8 [9] 10 11 … 15 … 20 … 50 … 100 … 1000 … 5000 >
+    <  1 … 90 … 98 99 [100] 101 102 … 110 … 200 … 1000 … 5000  >
+    < 1 … 2300 … 2340 … 2346 [2347] 2348 … 2350 … 2400 … 5000  >
+
+## Using it
+
+Add it to your project with `stet add PATH/TO/THIS/FOLDER ui/pagelinks`.
+
+```stet
+import ui/pagelinks { Pager, Widths }
+
+fn main() {
+  // Widths are whole numbers in any unit. These are pixels, rounded up.
+  widths = Widths { digits: [8; 10], gap: 14, previous: 60, next: 40, padding: 12, spacing: 4 }
+  pager = Pager { total: :exactly(5000), widths, room: 640 }
+
+  row = pager.layout(2347)
+  for item in row.items {
+    what = match item.label {
+      :link(page) => "a link to {page}"
+      :current(page) => "the current page, {page}"
+      :gap(_, _) => "a gap marker"
+    }
+
+    Console.print("at {item.x}, {item.width} wide: {what}")
+  }
+
+  if row.next.target is some(page) { Console.print("at {row.next.x}: next, to {page}") }
+  Console.print("{pager.clicks(2347, 2401)} clicks")  // This is 2: page 2400, and then next.
+}
+```
+
+demo/main.stet draws rows in a terminal. For Python, build a wheel with `stet build --lib python pagelinks.stet -o dist/python`, and see hosts/python for the calls.
+
+| Call | What it returns |
+|-|-|
+| `pager.layout(current)` | The row: a `previous` button, the `items`, a `next` button and its `width`. A button with no `target` keeps its place. A gap says which pages it hides. |
+| `pager.clicks(from, to)` | The fewest clicks on those rows' links and buttons from one page to the other. The way back may differ. |
+| `least_room(widths, last)` | The room for both buttons and a current page with as many digits as `last`, each the widest digit. |
+
+Pages run from 1 to 2^53 - 1. `layout` and `clicks` take any number, and fail with `NoSuchPage` if it's outside the list.
+
+**Widths.** Measure the digits 0 to 9, the gap marker and the two buttons. You can also give a link's `padding` and its `min_link` width, a `thousands_separator`, the `current_extra` that brackets or bold type add, and the `spacing` between things. `terminal_widths` suits rows like those above.
+
+**The total** is `:exactly(n)`, `:at_least(n)` or `:unknown`, and an empty list has one page. Without an exact total, links lead only to pages that are known to exist, the row ends in a marker, and the next button goes on.
+
+**The room** includes the buttons, which sit at its edges with the rest centered between them. If an exact total's pages all fit, the row shrinks to them. If the markers don't fit beside the current page, it stands alone. Below `least_room`, the row overflows so that the current page is still shown, and `row.width` is then above `room`.
+
+**Speed.** An ordinary row takes a few microseconds, though one of 100,000 links takes a second, and that grows with the square. `clicks` may lay out most of the list's rows, which takes about 10 ms for 5,000 pages, 2 s for a million, and 30 s and 300 MB for ten million. To limit that, pass `max_rows`, and it fails with `SearchTooLong` where it would need more.
+
+## What's proved
+
+These hold for every total, page, room and set of widths (proved.stet):
+
+- The current page is shown, and no other page is marked as current.
+- Page numbers strictly increase along the row.
+- A marker hides a single page only if that page's link is wider, and swapping them would overflow the room.
+- With an exact total and the same widths and room, both buttons have the same place and size on every page.
+- Nothing overlaps, and the row fits any room that's at least the `least_room` of the last known page.
+- Links lead only to pages that are known to exist. The buttons move by one page, and lack a target only at the list's ends.
+- Every page is shown or under a marker, unless the current page stands alone for want of room for two markers.
+
+It's also proved that `layout` refuses only the pages outside the list, and that no call panics or runs forever, given enough memory.
+
+## What's only tested
+
+- That `clicks` finds the shortest way, by comparing it with another algorithm on small lists.
+- Which ends, neighbors and jumps are chosen, that they fill the room, and that they keep a long list's pages a few clicks apart.
+
+A width, a room or a total that's outside its type's range is caught at run time, where you build it.

@@ -49,19 +49,22 @@ NoSuchPage is Shown {
   fn text(self) -> Text { "there's no page {@number}" }
 }
 
-// Returns the row to show on page `current`.
+// Returns the row to show on page `current`. It's only wider than `room` if that's below
+// `least_room`.
 export fn Pager.layout(self, current: Int) -> Row fails NoSuchPage {
   claim fails == not @total.allows(current)
 
   @row_at(@total.checked_page(current))
 }
 
-// Returns the least room in which no row overflows, on any page up to `last`.
+// Returns the room for both buttons and the widest current page, with as many digits as `last`.
+// With at least this much, no row of a list that ends at `last` overflows.
 export fn least_room(widths: Widths, last: Page) -> Int {
   current = widths.widest_link(last) + widths.current_extra
   widths.previous + widths.spacing + current + widths.spacing + widths.next
 }
 
+// proved.stet derives the package's rules from the claims here.
 fn Pager.row_at(self, current: Page) -> Row {
   spec here = @total.place_of(current)
 
