@@ -82,3 +82,81 @@ test "uneven widths give the shortest path too" (
   best = clicks_table(pager, 60)
   for to in 1..=60 { expect pager.clicks(from, to) == best[from][to] }
 }
+
+// The model for long lists is Bellman and Ford's: shorten each count until none gets shorter. Item
+// `page - 1` of the result is the count for that page.
+fn clicks_from(pager: Pager, from: Int, last: Int) -> List<Int> {
+  var steps = List<(Int, Int)>()
+  for page in 1..=last {
+    row = pager.layout(page)
+    for item in row.items {
+      if item.label is :link(to) { steps.push((page, to)) }
+    }
+
+    if row.previous.target is some(to) { steps.push((page, to)) }
+    if row.next.target is some(to) and to <= last { steps.push((page, to)) }
+  }
+
+  unreachable = 1_000_000
+  var best = List.filled(last, unreachable), is_settled = false
+  best[from - 1] = 0
+  while not is_settled {
+    is_settled = true
+    for (page, to) in steps {
+      if best[page - 1] + 1 < best[to - 1] {
+        best[to - 1] = best[page - 1] + 1
+        is_settled = false
+      }
+    }
+  }
+
+  best
+}
+
+test "counts are the shortest path where jumps go by hundreds and thousands" {
+  (total, last, from) = each(
+    (Total.exactly(12_345), 12_345, 6789),
+    (Total.at_least(2100), 2400, 77),
+    (Total.unknown, 2400, 2347),
+  )
+
+  pager = in_columns(total, each(40, 110))
+  best = clicks_from(pager, from, last)
+  hardest = (best.find_max_by(clicks => clicks) else panic("a list has a page")) + 1
+  for to in [1, 99, 101, 555, 1000, 1499, 2001, 2101, last - 1, hardest] {
+    expect pager.clicks(from, to) == best[to - 1]
+  }
+}
+
+test "max_rows allows exactly that many rows" {
+  // The second click may be on any of the 8 pages that this row links to, which makes 9 rows.
+  pager = in_columns(:exactly(5000), 40)
+  expect "{pager.layout(1)}" == "< [1] 2 3 4 5 … 10 … 100 … 1000 … 5000 >"
+  expect pager.clicks(1, 999, max_rows: 9) == 2
+  expect pager.clicks(1, 999, max_rows: 8) fails SearchTooLong { max_rows: 8 }
+  expect pager.clicks(1, 1000, max_rows: 1) == 1
+  expect pager.clicks(1, 1000, max_rows: 0) fails SearchTooLong { max_rows: 0 }
+}
+
+test "no rows are needed where no link could beat the buttons" {
+  to = each(6, 7, 8)
+  expect in_columns(:exactly(5000), 40).clicks(7, to, max_rows: 0) == (to - 7).abs()
+  expect in_columns(:unknown, 40).clicks(7, 5000, max_rows: 0) == 4993
+}
+
+test "a page that isn't in the list is reported before the limit is" {
+  expect in_columns(:exactly(90), 40).clicks(5, 91, max_rows: 0) fails NoSuchPage { number: 91 }
+}
+
+test "a search needs a row for each page that's nearer than its goal" {
+  pager = in_columns(:exactly(400), each(0, 24, 40, 70))
+  from = each(1, 234)
+  best = clicks_from(pager, from, 400)
+  for to in 3..=400 by 19 {
+    // The search stops a click short of the way by buttons, which it knows already.
+    depth = min(best[to - 1], (to - from).abs() - 1)
+    rows = best.count(clicks => clicks < depth)
+    expect pager.clicks(from, to, max_rows: rows) == best[to - 1]
+    expect pager.clicks(from, to, max_rows: rows - 1) fails SearchTooLong { .. }
+  }
+}
