@@ -19,5 +19,5 @@
 - A jump leads to the nearest multiple of its stride that's at least two pages away.
 - Strides are tried in three groups: powers of ten, then 5, 50, 500 and so on, and then 20, 200 and so on. Each group starts with its middle stride for the list's length.
 - Each side is offered one more neighbor for every three jumps, and neighbors get the room that's left at the end.
-- A link that doesn't fit is skipped, and a later one that's narrower may still be shown.
+- A link that doesn't fit is skipped, and a later one that's narrower may still be shown. If a link frees room by replacing a wider marker, those that were skipped are tried again.
 - If the spare room is odd, the extra unit goes on the right.

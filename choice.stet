@@ -1,6 +1,6 @@
 // Decides what the room between the buttons is spent on.
 
-import ./jumps { jump_back, jump_forward, strides }
+import ./jumps { Stride, jump_back, jump_forward, strides }
 import ./label { Label, has_no_needless_gap, is_unbroken, room_used, shows_current, stops_at }
 import ./measures { Page, Widths, max_page }
 import ./strip { Place, Strip, covers_list }
@@ -20,22 +20,39 @@ pub fn choose_labels(place: Place, widths: Widths, room: Size) -> List<Label> {
   }
 
   var strip = Strip(place, widths, room)
-  offer_links(edit strip)
-  strip.fill_single_gaps()
+  fill(edit strip)
   if strip.used <= room { strip.labels } else { [:current(place.current)] }
 }
 
+// Offers every link again until none is taken. A link that's narrower than the marker that it
+// replaces frees room, which may be enough for one that was refused.
+fn fill(edit strip: Strip) {
+  claim strip.grew_from(old strip)
+  claim has_no_needless_gap(strip.labels, strip.widths, strip.room)
+
+  ranked = strides(strip.place.furthest)
+  var neighbors = Neighbors { first: strip.place.current, last: strip.place.current }
+  loop {
+    decreases max_page - strip.link_count()
+
+    links = strip.link_count()
+    offer_links(edit strip, edit neighbors, ranked)
+    strip.fill_single_gaps()
+    if strip.link_count() == links { return }
+  }
+}
+
 // Offers pages in order of their use to the reader.
-fn offer_links(edit strip: Strip) {
-  claim identical(strip, old strip) or strip.used <= strip.room
+fn offer_links(edit strip: Strip, edit neighbors: Neighbors, ranked: [Stride]) {
+  claim strip.grew_from(old strip)
 
   // The ends come first, since the buttons already lead to the nearest neighbors.
   strip.offer(1)
   strip.offer(strip.place.furthest)
+  strip.offer(1)  // The last page may have freed room, by replacing a wider marker.
 
   current = strip.place.current
-  var neighbors = Neighbors { first: current, last: current }
-  for rank, stride in strides(strip.place.furthest) {
+  for rank, stride in ranked {
     if rank % jumps_per_neighbor == 0 { neighbors.widen(edit strip) }
     strip.offer(jump_forward(current, stride))
     strip.offer(jump_back(current, stride))
@@ -49,6 +66,8 @@ type Neighbors { first: Page, last: Page }
 
 // Offers one more page on each side, and returns whether the run grew.
 fn Neighbors.widen(edit self, edit strip: Strip) -> ignorable Bool {
+  claim strip.grew_from(old strip)
+
   grew_forward = strip.offer(@last + 1)
   if grew_forward { @last += 1 }
   grew_back = strip.offer(@first - 1)

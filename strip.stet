@@ -33,10 +33,15 @@ pub type Strip {
   claim covers_list(@labels, @place)
   claim shows_current(@labels, @place.current)
   claim stops_at(@labels, @place.furthest)
-  claim every pub method {
-    @place == old @place and @widths == old @widths and @room == old @room
-  }
-  claim every pub method { identical(self, old self) or @used <= @room }
+  claim every pub method { @grew_from(old self) }
+
+// Either nothing has changed, or links were added and the row fits.
+pub spec fn Strip.grew_from(self, before: Strip) -> Bool {
+  @place == before.place
+    and @widths == before.widths
+    and @room == before.room
+    and (identical(self, before) or (@link_count() > before.link_count() and @used <= @room))
+}
 
 // The labels run from the list's first page to its last.
 pub spec fn covers_list(labels: [Label], place: Place) -> Bool {
@@ -54,17 +59,21 @@ pub fn Strip.new(place: Place, widths: Widths, room: Size) -> Strip {
 // Links to a page if it exists and the row would still fit. Returns whether the page is now shown.
 pub fn Strip.offer(edit self, number: Int) -> ignorable Bool {
   if number < 1 or number > @place.furthest { return false }
-  at = @labels.partition_point(label => label.last_page() < number)
+  at = @labels.partition_point(label => label.first_page() <= number) - 1
   :gap(first, last) = @labels[at] else return true
 
-  parts = split_gap(first, last, :link(number))
-  used = @used - @labels[at].advance(@widths) + total_advance(parts, @widths)
+  // Most offers are refused, so the new labels are measured before they're built.
+  extra_markers = Int(first < number) + Int(number < (last else max_page)) - 1
+  used =
+    @used + @widths.link(number) + @widths.spacing + extra_markers * (@widths.gap + @widths.spacing)
   if used > @room { return false }
 
-  @labels.replace_range(at, at + 1, parts)
+  @labels.replace_range(at, at + 1, split_gap(first, last, :link(number)))
   @used = used
   true
 }
+
+pub fn Strip.link_count(self) -> Size { @labels.count(label => label is :link(_)) }
 
 // Replaces each marker that hides a single page by that page's link, wherever the link fits.
 pub fn Strip.fill_single_gaps(edit self) {
