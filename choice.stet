@@ -1,7 +1,10 @@
 // Decides what the room between the buttons is spent on.
 
 import ./jumps { Stride, jump_back, jump_forward, strides }
-import ./label { Label, has_no_needless_gap, is_unbroken, room_used, shows_current, stops_at }
+import ./label {
+  Label, has_no_needless_gap, is_shown, is_shown_if_it_fits, is_unbroken, room_used,
+  shown_page_is_not_hidden, shows_current, stops_at,
+}
 import ./measures { Page, Widths, max_page }
 import ./strip { Place, Strip, covers_list }
 
@@ -14,7 +17,7 @@ pub fn choose_labels(place: Place, widths: Widths, room: Size) -> List<Label> {
   claim is_unbroken(result) and stops_at(result, place.furthest)
   claim covers_list(result, place)
     or (result.size == 1 and room < room_with_markers(place.current, widths))
-  claim has_no_needless_gap(result, widths, room)
+  claim has_no_needless_gap(result, widths, room) and has_all_that_fit(result, place, widths, room)
   claim if Label.current(place.current).advance(widths) <= room {
     room_used(result, widths) <= room
   }
@@ -29,36 +32,57 @@ pub fn choose_labels(place: Place, widths: Widths, room: Size) -> List<Label> {
 fn fill(edit strip: Strip) {
   claim strip.grew_from(old strip)
   claim has_no_needless_gap(strip.labels, strip.widths, strip.room)
+  claim has_all_that_fit(strip.labels, strip.place, strip.widths, strip.room)
 
   ranked = strides(strip.place.furthest)
   var neighbors = Neighbors { first: strip.place.current, last: strip.place.current }
   loop {
+    invariant strip.grew_from(old strip) and neighbors.are_shown(strip)
     decreases max_page - strip.link_count()
 
     links = strip.link_count()
     offer_links(edit strip, edit neighbors, ranked)
     strip.fill_single_gaps()
-    if strip.link_count() == links { return }
+    if strip.link_count() == links { break }
   }
+
+  proof no_neighbor_fits(neighbors, strip)
 }
 
 // Offers pages in order of their use to the reader.
 fn offer_links(edit strip: Strip, edit neighbors: Neighbors, ranked: [Stride]) {
-  claim strip.grew_from(old strip)
+  proved require neighbors.are_shown(strip)
+  claim strip.grew_from(old strip) and neighbors.are_shown(strip)
+  claim if strip.link_count() == (old strip).link_count() {
+    strip.is_done_with(1)
+      and strip.is_done_with(strip.place.furthest)
+      and neighbors.is_stuck(strip)
+      and every stride in ranked { is_done_with_jumps(strip, stride) }
+  }
 
   // The ends come first, since the buttons already lead to the nearest neighbors.
   strip.offer(1)
   strip.offer(strip.place.furthest)
   strip.offer(1)  // The last page may have freed room, by replacing a wider marker.
 
+  spec with_ends = strip
   current = strip.place.current
   for rank, stride in ranked {
+    invariant strip.grew_from(with_ends) and neighbors.are_shown(strip)
+    invariant if strip.link_count() == with_ends.link_count() {
+      every i in 0..rank { is_done_with_jumps(with_ends, ranked[i]) }
+    }
+
     if rank % jumps_per_neighbor == 0 { neighbors.widen(edit strip) }
     strip.offer(jump_forward(current, stride))
     strip.offer(jump_back(current, stride))
   }
 
-  while neighbors.widen(edit strip) { decreases neighbors.first + (max_page - neighbors.last) }
+  spec with_jumps = strip
+  while neighbors.widen(edit strip) {
+    invariant strip.grew_from(with_jumps) and neighbors.are_shown(strip)
+    decreases neighbors.first + (max_page - neighbors.last)
+  }
 }
 
 // The unbroken run of pages that's shown around the current one.
@@ -66,7 +90,9 @@ type Neighbors { first: Page, last: Page }
 
 // Offers one more page on each side, and returns whether the run grew.
 fn Neighbors.widen(edit self, edit strip: Strip) -> ignorable Bool {
-  claim strip.grew_from(old strip)
+  proved require @are_shown(strip)
+  claim strip.grew_from(old strip) and @are_shown(strip)
+  claim result or @is_stuck(strip)
 
   grew_forward = strip.offer(@last + 1)
   if grew_forward { @last += 1 }
@@ -116,5 +142,57 @@ pub spec fn room_for_links(last: Int, widths: Widths) -> Int {
     room_for_links(last - 1, widths) + widths.link(page) + widths.spacing
   } else {
     0
+  }
+}
+
+// No end, jump or nearest hidden page is left out if a link to it would fit.
+pub spec fn has_all_that_fit(labels: [Label], place: Place, widths: Widths, room: Int) -> Bool {
+  is_shown_if_it_fits(labels, 1, widths, room)
+    and is_shown_if_it_fits(labels, place.furthest, widths, room)
+    and (every page in 1..=place.furthest {
+      if is_jump(page, place) { is_shown_if_it_fits(labels, page, widths, room) }
+    })
+    and every page in 1..=place.furthest {
+      if is_next_neighbor(page, labels, place.current) {
+        is_shown_if_it_fits(labels, page, widths, room)
+      }
+    }
+}
+
+pub spec fn is_jump(page: Int, place: Place) -> Bool {
+  any stride in strides(place.furthest) {
+    page == jump_forward(place.current, stride) or page == jump_back(place.current, stride)
+  }
+}
+
+// No page between this one and the current one is hidden.
+pub spec fn is_next_neighbor(page: Int, labels: [Label], current: Page) -> Bool {
+  every between in min(page, current) + 1..max(page, current) { is_shown(labels, between) }
+}
+
+spec fn is_done_with_jumps(strip: Strip, stride: Stride) -> Bool {
+  strip.is_done_with(jump_forward(strip.place.current, stride))
+    and strip.is_done_with(jump_back(strip.place.current, stride))
+}
+
+spec fn Neighbors.are_shown(self, strip: Strip) -> Bool {
+  @first <= strip.place.current <= @last <= strip.place.furthest
+    and every page in @first..=@last { strip.shows(page) }
+}
+
+spec fn Neighbors.is_stuck(self, strip: Strip) -> Bool {
+  strip.is_done_with(@last + 1)
+    and (@last == strip.place.furthest or not strip.shows(@last + 1))
+    and strip.is_done_with(@first - 1)
+    and (@first == 1 or not strip.shows(@first - 1))
+}
+
+proof fn no_neighbor_fits(neighbors: Neighbors, strip: Strip) {
+  require neighbors.are_shown(strip), neighbors.is_stuck(strip)
+  claim every page in 1..=strip.place.furthest {
+    if is_next_neighbor(page, strip.labels, strip.place.current) { strip.is_done_with(page) }
+  } by {
+    prove neighbors.first - 1 <= page <= neighbors.last + 1
+    shown_page_is_not_hidden(strip.labels, page)
   }
 }

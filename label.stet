@@ -87,3 +87,49 @@ pub spec fn has_no_needless_gap(labels: [Label], widths: Widths, room: Int) -> B
     }
   }
 }
+
+pub spec fn Label.hides(self, page: Int) -> Bool {
+  self is :gap(_, _) and @first_page() <= page <= @last_page()
+}
+
+pub spec fn is_shown(labels: [Label], page: Int) -> Bool {
+  any label in labels { label is not :gap(_, _) and label.first_page() == page }
+}
+
+// The room that it takes to link to a page that this marker hides. The marker goes, and each side
+// that has pages left gets one.
+pub spec fn Label.room_to_show(self, page: Page, widths: Widths) -> Int {
+  marker = widths.gap + widths.spacing
+  before = if @first_page() < page { marker } else { 0 }
+  after = if page < @last_page() { marker } else { 0 }
+  before + widths.link(page) + widths.spacing + after - marker
+}
+
+// If a marker hides this page, then a link to it would overflow the row.
+pub spec fn is_shown_if_it_fits(labels: [Label], page: Page, widths: Widths, room: Int) -> Bool {
+  every label in labels {
+    if label.hides(page) {
+      room_used(labels, widths) + label.room_to_show(page, widths) > room
+    }
+  }
+}
+
+pub proof fn unbroken_labels_increase(labels: [Label], i: Int, j: Int) {
+  require is_unbroken(labels), 0 <= i < j < labels.size
+  claim labels[i].last_page() < labels[j].first_page()
+
+  if i + 1 < j { unbroken_labels_increase(labels, i, j - 1) }
+}
+
+pub proof fn shown_page_is_not_hidden(labels: [Label], page: Int) {
+  require is_unbroken(labels)
+  claim if is_shown(labels, page) {
+    every label in labels { not label.hides(page) }
+  }
+
+  prove every j in 0..labels.size {
+    every i in 0..j { labels[i].last_page() < labels[j].first_page() }
+  } by {
+    unbroken_labels_increase(labels, i, j)
+  }
+}

@@ -7,7 +7,9 @@ part clicks
 must not panic
 must terminate
 
-import ./choice { all_labels, choose_labels, room_for_all, room_for_links, room_with_markers }
+import ./choice {
+  all_labels, choose_labels, has_all_that_fit, room_for_all, room_for_links, room_with_markers,
+}
 import ./label
 import ./measures
 import ./row
@@ -78,6 +80,7 @@ fn Pager.row_at(self, current: Page) -> Row {
     @widths,
     row.room_for_labels(@widths, max(@room, result.width)),
   )
+  claim has_all_that_fit(result.labels(), here, @widths, row.room_for_labels(@widths, @room))
   claim label.room_used(result.labels(), @widths) <= row.room_for_labels(@widths, result.width)
   claim every item in result.items { item.width == item.label.width(@widths) }
   claim result.previous.width == @widths.previous and result.next.width == @widths.next

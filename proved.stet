@@ -1,8 +1,9 @@
 // The package's rules, stated about the rows that a caller gets. This file is only here for its
 // proofs. `layout` itself claims that it returns a row for every page of the list.
 
-import ./label { Label, is_unbroken, room_used }
-import ./pagelinks { Page, Pager, Row, Total, least_room }
+import ./choice { is_next_neighbor }
+import ./label { Label, room_used, unbroken_labels_increase }
+import ./pagelinks { Page, Pager, Row, Total, Widths, least_room }
 
 pub proof fn current_page_is_always_shown(pager: Pager, current: Page) {
   claim if pager.layout(current) returns row {
@@ -39,13 +40,6 @@ pub proof fn pages_strictly_increase(pager: Pager, current: Page) {
       unbroken_labels_increase(row.labels(), i, j)
     }
   }
-}
-
-proof fn unbroken_labels_increase(labels: [Label], i: Int, j: Int) {
-  require is_unbroken(labels), 0 <= i < j < labels.size
-  claim labels[i].last_page() < labels[j].first_page()
-
-  if i + 1 < j { unbroken_labels_increase(labels, i, j - 1) }
 }
 
 // The link is wider than its marker, and swapping them would overflow the room.
@@ -134,6 +128,39 @@ pub proof fn skipped_pages_are_marked(pager: Pager, current: Page) {
     first = row.items[0].label.first_page()
     last = row.items[row.items.size - 1].label.last_page()
     is_cramped or (first == 1 and not pager.total.allows(last + 1))
+  }
+}
+
+pub proof fn no_end_is_hidden_that_would_fit(pager: Pager, current: Page) {
+  claim if pager.layout(current) returns row {
+    not hides_needlessly(row, 1, pager)
+      and not hides_needlessly(row, last_known(pager.total, current), pager)
+  }
+
+  if pager.layout(current) returns row { packed_width_is_room_used(row, pager.widths) }
+}
+
+// The run of pages around the current one couldn't be any longer, on either side.
+pub proof fn no_neighbor_is_hidden_that_would_fit(pager: Pager, current: Page, page: Page) {
+  require page <= last_known(pager.total, current)
+
+  claim if pager.layout(current) returns row and is_next_neighbor(page, row.labels(), current) {
+    not hides_needlessly(row, page, pager)
+  }
+
+  if pager.layout(current) returns row { packed_width_is_room_used(row, pager.widths) }
+}
+
+proof fn packed_width_is_room_used(row: Row, widths: Widths) {
+  require every item in row.items { item.width == item.label.width(widths) }
+  claim row.items.sum(item => item.width + widths.spacing) == room_used(row.labels(), widths)
+}
+
+// A marker hides this page, though the row has room for its link and for any marker that that adds.
+pub spec fn hides_needlessly(row: Row, page: Page, pager: Pager) -> Bool {
+  spare = pager.room - packed_width(row, pager.widths.spacing)
+  any item in row.items {
+    item.label.hides(page) and item.label.room_to_show(page, pager.widths) <= spare
   }
 }
 

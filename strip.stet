@@ -2,7 +2,8 @@
 // added splits a gap. The rules are kept here, so that links can be offered in any order.
 
 import ./label {
-  Label, has_no_needless_gap, is_unbroken, room_used, shows_current, stops_at, total_advance,
+  Label, has_no_needless_gap, is_shown, is_shown_if_it_fits, is_unbroken, room_used, shows_current,
+  stops_at, total_advance, unbroken_labels_increase,
 }
 import ./measures { Page, Widths, max_page }
 
@@ -40,7 +41,20 @@ pub spec fn Strip.grew_from(self, before: Strip) -> Bool {
   @place == before.place
     and @widths == before.widths
     and @room == before.room
+    and (every page: Page {
+      if before.shows(page) { @shows(page) }
+    })
     and (identical(self, before) or (@link_count() > before.link_count() and @used <= @room))
+}
+
+// Offering this page would change nothing: it doesn't exist, is shown already or doesn't fit.
+pub spec fn Strip.is_done_with(self, number: Int) -> Bool {
+  if 1 <= number <= @place.furthest { is_shown_if_it_fits(@labels, number, @widths, @room) }
+}
+
+// The page is shown, unless it isn't known to exist.
+pub spec fn Strip.shows(self, number: Int) -> Bool {
+  if 1 <= number <= @place.furthest { is_shown(@labels, number) }
 }
 
 // The labels run from the list's first page to its last.
@@ -58,8 +72,18 @@ pub fn Strip.new(place: Place, widths: Widths, room: Size) -> Strip {
 
 // Links to a page if it exists and the row would still fit. Returns whether the page is now shown.
 pub fn Strip.offer(edit self, number: Int) -> ignorable Bool {
+  claim result == (1 <= number <= @place.furthest and @shows(number))
+  claim @is_done_with(number)
+  claim result or identical(self, old self)
+
   if number < 1 or number > @place.furthest { return false }
   at = @labels.partition_point(label => label.first_page() <= number) - 1
+  prove every i in 0..@labels.size {
+    (i == at) == (@labels[i].first_page() <= number <= @labels[i].last_page())
+  } by {
+    if i != at { unbroken_labels_increase(@labels, min(i, at), max(i, at)) }
+  }
+
   :gap(first, last) = @labels[at] else return true
 
   // Most offers are refused, so the new labels are measured before they're built.
