@@ -1,6 +1,9 @@
 // Decides what the room between the buttons is spent on.
 
-import ./jumps { Stride, jump_back, jump_forward, strides }
+import ./jumps {
+  Stride, is_jump, is_nearest_multiple, is_round, jump_back, jump_forward,
+  nearest_multiple_is_a_jump, strides,
+}
 import ./label {
   Label, has_no_needless_gap, is_shown, is_shown_if_it_fits, is_unbroken, room_used,
   shown_page_is_not_hidden, shows_current, stops_at,
@@ -47,6 +50,7 @@ fn fill(edit strip: Strip) {
   }
 
   proof no_neighbor_fits(neighbors, strip)
+  proof no_jump_fits(ranked, strip)
 }
 
 // Offers pages in order of their use to the reader.
@@ -150,19 +154,13 @@ pub spec fn has_all_that_fit(labels: [Label], place: Place, widths: Widths, room
   is_shown_if_it_fits(labels, 1, widths, room)
     and is_shown_if_it_fits(labels, place.furthest, widths, room)
     and (every page in 1..=place.furthest {
-      if is_jump(page, place) { is_shown_if_it_fits(labels, page, widths, room) }
+      if is_jump(page, place.current) { is_shown_if_it_fits(labels, page, widths, room) }
     })
     and every page in 1..=place.furthest {
       if is_next_neighbor(page, labels, place.current) {
         is_shown_if_it_fits(labels, page, widths, room)
       }
     }
-}
-
-pub spec fn is_jump(page: Int, place: Place) -> Bool {
-  any stride in strides(place.furthest) {
-    page == jump_forward(place.current, stride) or page == jump_back(place.current, stride)
-  }
 }
 
 // No page between this one and the current one is hidden.
@@ -194,5 +192,29 @@ proof fn no_neighbor_fits(neighbors: Neighbors, strip: Strip) {
   } by {
     prove neighbors.first - 1 <= page <= neighbors.last + 1
     shown_page_is_not_hidden(strip.labels, page)
+  }
+}
+
+proof fn no_jump_fits(ranked: [Stride], strip: Strip) {
+  spec place = strip.place
+
+  require every stride: Stride {
+    if is_round(stride) and stride < place.furthest { ranked.has(stride) }
+  }
+
+  require every stride in ranked { is_done_with_jumps(strip, stride) }
+
+  claim every page in 1..place.furthest {
+    if is_jump(page, place.current) { strip.is_done_with(page) }
+  }
+
+  prove every page in 1..place.furthest {
+    every stride: Stride {
+      if is_round(stride) and is_nearest_multiple(page, stride, place.current) {
+        strip.is_done_with(page)
+      }
+    }
+  } by {
+    nearest_multiple_is_a_jump(page, stride, place.current)
   }
 }

@@ -2,6 +2,7 @@
 // proofs. `layout` itself claims that it returns a row for every page of the list.
 
 import ./choice { is_next_neighbor }
+import ./jumps { is_jump }
 import ./label { Label, room_used, unbroken_labels_increase }
 import ./pagelinks { Page, Pager, Row, Total, Widths, least_room }
 
@@ -147,6 +148,14 @@ pub proof fn no_neighbor_is_hidden_that_would_fit(pager: Pager, current: Page, p
   claim if pager.layout(current) returns row and is_next_neighbor(page, row.labels(), current) {
     not hides_needlessly(row, page, pager)
   }
+
+  if pager.layout(current) returns row { packed_width_is_room_used(row, pager.widths) }
+}
+
+pub proof fn no_jump_is_hidden_that_would_fit(pager: Pager, current: Page, page: Page) {
+  require page <= last_known(pager.total, current), is_jump(page, current)
+
+  claim if pager.layout(current) returns row { not hides_needlessly(row, page, pager) }
 
   if pager.layout(current) returns row { packed_width_is_room_used(row, pager.widths) }
 }
