@@ -21,6 +21,7 @@ pub fn choose_labels(place: Place, widths: Widths, room: Size) -> List<Label> {
   claim covers_list(result, place)
     or (result.size == 1 and room < room_with_markers(place.current, widths))
   claim has_no_needless_gap(result, widths, room) and has_all_that_fit(result, place, widths, room)
+  claim is_middle_of_three(place) or puts_ends_first(result, place, widths, room)
   claim if Label.current(place.current).advance(widths) <= room {
     room_used(result, widths) <= room
   }
@@ -36,14 +37,19 @@ fn fill(edit strip: Strip) {
   claim strip.grew_from(old strip)
   claim has_no_needless_gap(strip.labels, strip.widths, strip.room)
   claim has_all_that_fit(strip.labels, strip.place, strip.widths, strip.room)
+  claim if (old strip).is_bare() { has_first_choices(strip) }
 
   ranked = strides(strip.place.furthest)
   var neighbors = Neighbors { first: strip.place.current, last: strip.place.current }
   loop {
     invariant strip.grew_from(old strip) and neighbors.are_shown(strip)
+    invariant if (old strip).is_bare() { identical(strip, old strip) or has_first_choices(strip) }
     decreases max_page - strip.link_count()
 
     links = strip.link_count()
+
+    // The ends come first, since the buttons already lead to the nearest neighbors.
+    offer_ends(edit strip)
     offer_links(edit strip, edit neighbors, ranked)
     strip.fill_single_gaps()
     if strip.link_count() == links { break }
@@ -53,28 +59,36 @@ fn fill(edit strip: Strip) {
   proof no_jump_fits(ranked, strip)
 }
 
-// Offers pages in order of their use to the reader.
+fn offer_ends(edit strip: Strip) {
+  spec needed = room_for_ends(old strip.place, old strip.widths)
+
+  claim strip.grew_from(old strip)
+  claim if strip.link_count() == (old strip).link_count() {
+    strip.is_done_with(1) and strip.is_done_with(strip.place.furthest)
+  }
+
+  claim if (old strip).is_bare() and needed <= strip.room and not is_middle_of_three(strip.place) {
+    strip.shows(1) and strip.shows(strip.place.furthest) and strip.used <= needed
+  }
+
+  strip.offer(1)
+  strip.offer(strip.place.furthest)
+  strip.offer(1)  // The last page may have freed room, by replacing a wider marker.
+}
+
+// Offers neighbors and jumps, in order of their use to the reader.
 fn offer_links(edit strip: Strip, edit neighbors: Neighbors, ranked: [Stride]) {
   proved require neighbors.are_shown(strip)
   claim strip.grew_from(old strip) and neighbors.are_shown(strip)
   claim if strip.link_count() == (old strip).link_count() {
-    strip.is_done_with(1)
-      and strip.is_done_with(strip.place.furthest)
-      and neighbors.is_stuck(strip)
-      and every stride in ranked { is_done_with_jumps(strip, stride) }
+    neighbors.is_stuck(strip) and every stride in ranked { is_done_with_jumps(strip, stride) }
   }
 
-  // The ends come first, since the buttons already lead to the nearest neighbors.
-  strip.offer(1)
-  strip.offer(strip.place.furthest)
-  strip.offer(1)  // The last page may have freed room, by replacing a wider marker.
-
-  spec with_ends = strip
   current = strip.place.current
   for rank, stride in ranked {
-    invariant strip.grew_from(with_ends) and neighbors.are_shown(strip)
-    invariant if strip.link_count() == with_ends.link_count() {
-      every i in 0..rank { is_done_with_jumps(with_ends, ranked[i]) }
+    invariant strip.grew_from(old strip) and neighbors.are_shown(strip)
+    invariant if strip.link_count() == (old strip).link_count() {
+      every i in 0..rank { is_done_with_jumps(old strip, ranked[i]) }
     }
 
     if rank % jumps_per_neighbor == 0 { neighbors.widen(edit strip) }
@@ -166,6 +180,33 @@ pub spec fn has_all_that_fit(labels: [Label], place: Place, widths: Widths, room
 // No page between this one and the current one is hidden.
 pub spec fn is_next_neighbor(page: Int, labels: [Label], current: Page) -> Bool {
   every between in min(page, current) + 1..max(page, current) { is_shown(labels, between) }
+}
+
+pub spec fn puts_ends_first(labels: [Label], place: Place, widths: Widths, room: Int) -> Bool {
+  if room_for_ends(place, widths) <= room {
+    is_shown(labels, 1) and is_shown(labels, place.furthest)
+  }
+}
+
+// The room for `1 … [57] … 99`, without the labels that would stand for no page, and with another
+// marker if the list may continue.
+pub spec fn room_for_ends(place: Place, widths: Widths) -> Int {
+  marker = widths.gap + widths.spacing
+  var room = Label.current(place.current).advance(widths)
+  if place.current > 1 { room += widths.link(1) + widths.spacing }
+  if place.current > 2 { room += marker }
+  if place.current < place.furthest - 1 { room += marker }
+  if place.current < place.furthest { room += widths.link(place.furthest) + widths.spacing }
+  if place.may_continue { room += marker }
+  room
+}
+
+// `1 [2] 3` may fit where no row with a marker does. `room_for_all` finds that row.
+spec fn is_middle_of_three(place: Place) -> Bool { place.current == 2 and place.last() == 3 }
+
+spec fn has_first_choices(strip: Strip) -> Bool {
+  is_middle_of_three(strip.place)
+    or (puts_ends_first(strip.labels, strip.place, strip.widths, strip.room))
 }
 
 spec fn is_done_with_jumps(strip: Strip, stride: Stride) -> Bool {

@@ -1,10 +1,11 @@
 // The package's rules, stated about the rows that a caller gets. This file is only here for its
 // proofs. `layout` itself claims that it returns a row for every page of the list.
 
-import ./choice { is_next_neighbor }
+import ./choice { is_next_neighbor, room_for_ends }
 import ./jumps { is_jump }
-import ./label { Label, room_used, unbroken_labels_increase }
+import ./label { Label, is_shown, room_used, unbroken_labels_increase }
 import ./pagelinks { Page, Pager, Row, Total, Widths, least_room }
+import ./strip { Place }
 
 pub proof fn current_page_is_always_shown(pager: Pager, current: Page) {
   claim if pager.layout(current) returns row {
@@ -160,6 +161,15 @@ pub proof fn no_jump_is_hidden_that_would_fit(pager: Pager, current: Page, page:
   if pager.layout(current) returns row { packed_width_is_room_used(row, pager.widths) }
 }
 
+// If the room would hold `< 1 … [57] … 99 >`, nothing else takes it from the two ends.
+pub proof fn ends_come_first(pager: Pager, current: Page) {
+  require room_after_ends(pager, current) >= 0
+
+  claim if pager.layout(current) returns row {
+    is_shown(row.labels(), 1) and is_shown(row.labels(), last_known(pager.total, current))
+  }
+}
+
 proof fn packed_width_is_room_used(row: Row, widths: Widths) {
   require every item in row.items { item.width == item.label.width(widths) }
   claim row.items.sum(item => item.width + widths.spacing) == room_used(row.labels(), widths)
@@ -171,6 +181,14 @@ pub spec fn hides_needlessly(row: Row, page: Page, pager: Pager) -> Bool {
   any item in row.items {
     item.label.hides(page) and item.label.room_to_show(page, pager.widths) <= spare
   }
+}
+
+// The room that's left by the buttons, the current page, the two ends and the markers beside them.
+pub spec fn room_after_ends(pager: Pager, current: Page) -> Int {
+  widths = pager.widths
+  furthest = last_known(pager.total, current)
+  place = Place { current, furthest, may_continue: pager.total is not :exactly(_) }
+  pager.room - (widths.previous + widths.spacing + room_for_ends(place, widths) + widths.next)
 }
 
 // The last page that's known to exist, given that the reader is on `current`.

@@ -2,8 +2,8 @@
 // added splits a gap. The rules are kept here, so that links can be offered in any order.
 
 import ./label {
-  Label, has_no_needless_gap, is_shown, is_shown_if_it_fits, is_unbroken, room_used, shows_current,
-  stops_at, total_advance, unbroken_labels_increase,
+  Label, has_no_needless_gap, is_shown, is_shown_if_it_fits, is_unbroken, room_used,
+  shown_page_is_not_hidden, shows_current, stops_at, total_advance, unbroken_labels_increase,
 }
 import ./measures { Page, Widths, max_page }
 
@@ -34,6 +34,9 @@ pub type Strip {
   claim covers_list(@labels, @place)
   claim shows_current(@labels, @place.current)
   claim stops_at(@labels, @place.furthest)
+  claim every i in 1..@labels.size {
+    @labels[i - 1] is not :gap(_, _) or @labels[i] is not :gap(_, _)
+  }
   claim every pub method { @grew_from(old self) }
 
 // Either nothing has changed, or links were added and the row fits.
@@ -57,6 +60,27 @@ pub spec fn Strip.shows(self, number: Int) -> Bool {
   if 1 <= number <= @place.furthest { is_shown(@labels, number) }
 }
 
+// Only the current page is shown, as in a new strip.
+pub spec fn Strip.is_bare(self) -> Bool {
+  markers = Int(@place.current > 1) + Int(@hides(@place.current + 1))
+  @used
+      == Label.current(@place.current).advance(@widths) + markers * (@widths.gap + @widths.spacing)
+    and every page: Int { is_shown(@labels, page) == (page == @place.current) }
+}
+
+pub spec fn Strip.hides(self, number: Int) -> Bool {
+  1 <= number <= (@place.last() else max_page) and not is_shown(@labels, number)
+}
+
+// How much more room the strip would use if it showed this page.
+pub spec fn Strip.room_to_show(self, number: Int) -> Int {
+  if @shows(number) { return 0 }
+  marker = @widths.gap + @widths.spacing
+  before = if @hides(number - 1) { marker } else { 0 }
+  after = if @hides(number + 1) { marker } else { 0 }
+  before + @widths.link(number) + @widths.spacing + after - marker
+}
+
 // The labels run from the list's first page to its last.
 pub spec fn covers_list(labels: [Label], place: Place) -> Bool {
   labels.size > 0
@@ -65,6 +89,9 @@ pub spec fn covers_list(labels: [Label], place: Place) -> Bool {
 }
 
 pub fn Strip.new(place: Place, widths: Widths, room: Size) -> Strip {
+  claim result.place == place and result.widths == widths and result.room == room
+  claim result.is_bare()
+
   labels = split_gap(1, place.last(), :current(place.current))
   used = total_advance(labels, widths)
   Strip { place, widths, room, labels, used }
@@ -72,9 +99,15 @@ pub fn Strip.new(place: Place, widths: Widths, room: Size) -> Strip {
 
 // Links to a page if it exists and the row would still fit. Returns whether the page is now shown.
 pub fn Strip.offer(edit self, number: Int) -> ignorable Bool {
+  spec needed = old @used + (old self).room_to_show(number)
+
   claim result == (1 <= number <= @place.furthest and @shows(number))
   claim @is_done_with(number)
   claim result or identical(self, old self)
+  claim if @shows(number) { @used == needed } else { needed > @room }
+  claim every other: Int {
+    other == number or is_shown(@labels, other) == is_shown(old @labels, other)
+  }
 
   if number < 1 or number > @place.furthest { return false }
   at = @labels.partition_point(label => label.first_page() <= number) - 1
@@ -85,6 +118,7 @@ pub fn Strip.offer(edit self, number: Int) -> ignorable Bool {
   }
 
   :gap(first, last) = @labels[at] else return true
+  proof markers_end_at_shown_pages(self, at, number)
 
   // Most offers are refused, so the new labels are measured before they're built.
   extra_markers = Int(first < number) + Int(number < (last else max_page)) - 1
@@ -127,4 +161,13 @@ fn split_gap(first: Page, last: Page?, shown: Label) -> List<Label> {
   parts.push(shown)
   if page < (last else max_page) { parts.push(:gap(page + 1, last)) }
   parts
+}
+
+proof fn markers_end_at_shown_pages(strip: Strip, at: Int, page: Page) {
+  require 0 <= at < strip.labels.size, strip.labels[at].hides(page)
+  claim strip.hides(page - 1) == (strip.labels[at].first_page() < page)
+  claim strip.hides(page + 1) == (page < strip.labels[at].last_page())
+
+  shown_page_is_not_hidden(strip.labels, page - 1)
+  shown_page_is_not_hidden(strip.labels, page + 1)
 }
