@@ -21,7 +21,7 @@ pub fn choose_labels(place: Place, widths: Widths, room: Size) -> List<Label> {
   claim covers_list(result, place)
     or (result.size == 1 and room < room_with_markers(place.current, widths))
   claim has_no_needless_gap(result, widths, room) and has_all_that_fit(result, place, widths, room)
-  claim is_middle_of_three(place) or puts_ends_first(result, place, widths, room)
+  claim is_middle_of_three(place) or keeps_priorities(result, place, widths, room)
   claim if Label.current(place.current).advance(widths) <= room {
     room_used(result, widths) <= room
   }
@@ -44,6 +44,7 @@ fn fill(edit strip: Strip) {
   loop {
     invariant strip.grew_from(old strip) and neighbors.are_shown(strip)
     invariant if (old strip).is_bare() { identical(strip, old strip) or has_first_choices(strip) }
+
     decreases max_page - strip.link_count()
 
     links = strip.link_count()
@@ -78,29 +79,57 @@ fn offer_ends(edit strip: Strip) {
 
 // Offers neighbors and jumps, in order of their use to the reader.
 fn offer_links(edit strip: Strip, edit neighbors: Neighbors, ranked: [Stride]) {
+  spec place = old strip.place
+  spec widths = old strip.widths
+  spec spare = old strip.room - old strip.used
+
   proved require neighbors.are_shown(strip)
   claim strip.grew_from(old strip) and neighbors.are_shown(strip)
   claim if strip.link_count() == (old strip).link_count() {
     neighbors.is_stuck(strip) and every stride in ranked { is_done_with_jumps(strip, stride) }
   }
 
-  current = strip.place.current
+  claim shares_room(strip.labels, place, widths, spare, ranked)
+
   for rank, stride in ranked {
     invariant strip.grew_from(old strip) and neighbors.are_shown(strip)
     invariant if strip.link_count() == (old strip).link_count() {
       every i in 0..rank { is_done_with_jumps(old strip, ranked[i]) }
     }
 
+    invariant strip.used - old strip.used <= room_for_pairs((rank + 2) / 3, rank, place, widths)
+    invariant if room_for_pairs((rank + 2) / 3, rank, place, widths) <= spare {
+      neighbors.reach((rank + 2) / 3, place)
+    }
+
+    invariant if rank > 0 {
+      shares_room(strip.labels, place, widths, spare, ranked[..rank])
+    }
+
     if rank % jumps_per_neighbor == 0 { neighbors.widen(edit strip) }
-    strip.offer(jump_forward(current, stride))
-    strip.offer(jump_back(current, stride))
+    offer_jumps(edit strip, stride)
   }
 
   spec with_jumps = strip
   while neighbors.widen(edit strip) {
     invariant strip.grew_from(with_jumps) and neighbors.are_shown(strip)
+    invariant if room_for_pairs(1, 0, place, widths) <= spare {
+      strip.used <= old strip.used or shows_neighbors(strip.labels, place, 1)
+    }
+
     decreases neighbors.first + (max_page - neighbors.last)
   }
+}
+
+fn offer_jumps(edit strip: Strip, stride: Stride) {
+  spec needed = old strip.used + room_for_pairs(0, 1, old strip.place, old strip.widths)
+
+  claim strip.grew_from(old strip) and strip.used <= needed
+  claim if strip.link_count() == (old strip).link_count() { is_done_with_jumps(strip, stride) }
+  claim if needed <= strip.room { shows_jumps(strip.labels, strip.place, stride) }
+
+  strip.offer(jump_forward(strip.place.current, stride))
+  strip.offer(jump_back(strip.place.current, stride))
 }
 
 // The unbroken run of pages that's shown around the current one.
@@ -108,9 +137,15 @@ type Neighbors { first: Page, last: Page }
 
 // Offers one more page on each side, and returns whether the run grew.
 fn Neighbors.widen(edit self, edit strip: Strip) -> ignorable Bool {
+  spec needed = old strip.used + room_for_pairs(1, 0, old strip.place, old strip.widths)
+
   proved require @are_shown(strip)
   claim strip.grew_from(old strip) and @are_shown(strip)
   claim result or @is_stuck(strip)
+  claim @first <= old @first and @last >= old @last and strip.used <= needed
+  claim if needed <= strip.room {
+    @first == max(old @first - 1, 1) and @last == min(old @last + 1, strip.place.furthest)
+  }
 
   grew_forward = strip.offer(@last + 1)
   if grew_forward { @last += 1 }
@@ -182,10 +217,11 @@ pub spec fn is_next_neighbor(page: Int, labels: [Label], current: Page) -> Bool 
   every between in min(page, current) + 1..max(page, current) { is_shown(labels, between) }
 }
 
-pub spec fn puts_ends_first(labels: [Label], place: Place, widths: Widths, room: Int) -> Bool {
-  if room_for_ends(place, widths) <= room {
-    is_shown(labels, 1) and is_shown(labels, place.furthest)
-  }
+// The ends get the room first, and the neighbors and jumps share the rest.
+pub spec fn keeps_priorities(labels: [Label], place: Place, widths: Widths, room: Int) -> Bool {
+  spare = room - room_for_ends(place, widths)
+  (if spare >= 0 { is_shown(labels, 1) and is_shown(labels, place.furthest) })
+    and shares_room(labels, place, widths, spare, strides(place.furthest))
 }
 
 // The room for `1 … [57] … 99`, without the labels that would stand for no page, and with another
@@ -206,7 +242,46 @@ spec fn is_middle_of_three(place: Place) -> Bool { place.current == 2 and place.
 
 spec fn has_first_choices(strip: Strip) -> Bool {
   is_middle_of_three(strip.place)
-    or (puts_ends_first(strip.labels, strip.place, strip.widths, strip.room))
+    or keeps_priorities(strip.labels, strip.place, strip.widths, strip.room)
+}
+
+// The neighbors and jumps that `spare` is sure to hold are shown, so neither crowds out the other.
+spec fn shares_room(
+  labels: [Label],
+  place: Place,
+  widths: Widths,
+  spare: Int,
+  ranked: [Stride],
+) -> Bool {
+  (if room_for_pairs(1, 0, place, widths) <= spare { shows_neighbors(labels, place, 1) })
+    and every rank, stride in ranked {
+      if room_for_pairs(rank / 3 + 1, rank + 1, place, widths) <= spare {
+        shows_neighbors(labels, place, rank / 3 + 1) and shows_jumps(labels, place, stride)
+      }
+    }
+}
+
+// Enough room for so many neighbors and jumps on each side. A jump may add a marker.
+spec fn room_for_pairs(neighbors: Int, jumps: Int, place: Place, widths: Widths) -> Int {
+  link = widths.widest_link(place.furthest) + widths.spacing
+  2 * neighbors * link + 2 * jumps * (link + widths.gap + widths.spacing)
+}
+
+spec fn shows_neighbors(labels: [Label], place: Place, distance: Int) -> Bool {
+  every page in 1..=place.furthest {
+    if (page - place.current).abs() <= distance { is_shown(labels, page) }
+  }
+}
+
+spec fn shows_jumps(labels: [Label], place: Place, stride: Stride) -> Bool {
+  (forward, back) = (jump_forward(place.current, stride), jump_back(place.current, stride))
+  (forward > place.furthest or is_shown(labels, forward)) and (back < 1 or is_shown(labels, back))
+}
+
+// The run goes this far on each side, or else to the end of the known pages.
+spec fn Neighbors.reach(self, distance: Int, place: Place) -> Bool {
+  @first <= max(place.current - distance, 1)
+    and @last >= min(place.current + distance, place.furthest)
 }
 
 spec fn is_done_with_jumps(strip: Strip, stride: Stride) -> Bool {

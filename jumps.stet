@@ -56,11 +56,13 @@ fn tenfold(shortest: Stride, limit: Page) -> List<Stride> {
 // for just one jump in 10,000 pages, a stride of 100 saves far more clicks than 10 or 1,000 would.
 fn middle_first(rising: [Stride]) -> List<Stride> {
   require rising.size <= max_digits
+  claim result.size < 2 * max_digits
   claim every stride in result { rising.has(stride) }
   claim every i in 0..rising.size { result.has(rising[i]) }
 
   var spread = List<Stride>(), parts = 1
   while parts <= rising.size {
+    invariant spread.size < parts <= 2 * max_digits
     invariant every cut in 1..parts { has_stride_at_cut(spread, rising, cut, parts) }
 
     // Each pass cuts the series into twice as many parts, and takes the strides at the new cuts.
@@ -73,7 +75,7 @@ fn middle_first(rising: [Stride]) -> List<Stride> {
     }
 
     for cut in 1..parts by 2 {
-      invariant cut % 2 == 1
+      invariant cut % 2 == 1 and spread.size < parts / 2 + cut / 2
       invariant every other in 1..parts {
         if other < cut or other % 2 == 0 { has_stride_at_cut(spread, rising, other, parts) }
       }

@@ -8,7 +8,7 @@ must not panic
 must terminate
 
 import ./choice {
-  all_labels, choose_labels, has_all_that_fit, puts_ends_first, room_for_all, room_for_links,
+  all_labels, choose_labels, has_all_that_fit, keeps_priorities, room_for_all, room_for_links,
   room_with_markers,
 }
 import ./label
@@ -82,7 +82,7 @@ fn Pager.row_at(self, current: Page) -> Row {
     row.room_for_labels(@widths, max(@room, result.width)),
   )
   claim has_all_that_fit(result.labels(), here, @widths, row.room_for_labels(@widths, @room))
-  claim puts_ends_first(result.labels(), here, @widths, row.room_for_labels(@widths, @room))
+  claim keeps_priorities(result.labels(), here, @widths, row.room_for_labels(@widths, @room))
   claim label.room_used(result.labels(), @widths) <= row.room_for_labels(@widths, result.width)
   claim every item in result.items { item.width == item.label.width(@widths) }
   claim result.previous.width == @widths.previous and result.next.width == @widths.next

@@ -2,7 +2,7 @@
 // proofs. `layout` itself claims that it returns a row for every page of the list.
 
 import ./choice { is_next_neighbor, room_for_ends }
-import ./jumps { is_jump }
+import ./jumps { is_jump, is_nearest_multiple, nearest_multiple_is_a_jump, strides }
 import ./label { Label, is_shown, room_used, unbroken_labels_increase }
 import ./pagelinks { Page, Pager, Row, Total, Widths, least_room }
 import ./strip { Place }
@@ -167,6 +167,43 @@ pub proof fn ends_come_first(pager: Pager, current: Page) {
 
   claim if pager.layout(current) returns row {
     is_shown(row.labels(), 1) and is_shown(row.labels(), last_known(pager.total, current))
+  }
+}
+
+// With room for two more links, the pages on each side of the current one are shown.
+pub proof fn nearest_neighbors_come_next(pager: Pager, current: Page, page: Page) {
+  spec last = last_known(pager.total, current)
+  spec link = pager.widths.widest_link(last) + pager.widths.spacing
+
+  require room_after_ends(pager, current) >= 2 * link
+  require page <= last, (page - current).abs() == 1
+
+  claim if pager.layout(current) returns row { is_shown(row.labels(), page) }
+}
+
+// Then each stride gets its two jumps in turn, with two more neighbors for every three strides.
+// - The order of `strides` is only tested.
+pub proof fn jumps_and_neighbors_take_turns(pager: Pager, current: Page, rank: Size, page: Page) {
+  spec last = last_known(pager.total, current)
+  spec link = pager.widths.widest_link(last) + pager.widths.spacing
+  spec marker = pager.widths.gap + pager.widths.spacing
+  spec neighbors = rank / 3 + 1
+
+  require room_after_ends(pager, current) >= 2 * neighbors * link + 2 * (rank + 1) * (link + marker)
+  require page <= last
+
+  claim if pager.layout(current) returns row
+      and strides(last) returns ranked
+      and rank < ranked.size {
+    if (page - current).abs() <= neighbors or is_nearest_multiple(page, ranked[rank], current) {
+      is_shown(row.labels(), page)
+    }
+  }
+
+  if strides(last) returns ranked
+      and rank < ranked.size
+      and is_nearest_multiple(page, ranked[rank], current) {
+    nearest_multiple_is_a_jump(page, ranked[rank], current)
   }
 }
 
