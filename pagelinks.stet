@@ -2,7 +2,7 @@
 
 pub module
 
-part clicks
+part clicks, proofs/clicks
 
 must not panic
 must terminate

@@ -207,6 +207,36 @@ pub proof fn jumps_and_neighbors_take_turns(pager: Pager, current: Page, rank: S
   }
 }
 
+// `clicks` claims that its count is the fewest steps of `is_one_click`. Those are the real clicks.
+pub proof fn one_click_is_what_the_row_offers(pager: Pager, from: Page, to: Page) {
+  claim if pager.layout(from) returns row { pager.is_one_click(from, to) == leads_to(row, to) }
+}
+
+// No reader can beat the count, whichever pages they go through.
+pub proof fn no_route_is_shorter_than_the_count(pager: Pager, route: [Page], max_rows: Size?) {
+  spec steps = route.size - 1
+
+  require route.size > 0
+  require every i in 0..steps { pager.is_one_click(route[i], route[i + 1]) }
+
+  claim if pager.clicks(route[0], route[steps], max_rows) returns count { count <= steps }
+
+  if pager.clicks(route[0], route[steps], max_rows) returns count and count > steps {
+    route_gets_there(pager, route, steps, count - 1)
+  }
+}
+
+proof fn route_gets_there(pager: Pager, route: [Page], steps: Int, clicks: Int) {
+  require 0 <= steps < route.size, steps <= clicks
+  require every i in 0..steps { pager.is_one_click(route[i], route[i + 1]) }
+  decreases clicks
+  claim pager.is_within(route[0], route[steps], clicks)
+
+  if clicks > 0 {
+    route_gets_there(pager, route, max(steps - 1, 0), clicks - 1)
+  }
+}
+
 proof fn packed_width_is_room_used(row: Row, widths: Widths) {
   require every item in row.items { item.width == item.label.width(widths) }
   claim row.items.sum(item => item.width + widths.spacing) == room_used(row.labels(), widths)
@@ -226,6 +256,12 @@ pub spec fn room_after_ends(pager: Pager, current: Page) -> Int {
   furthest = last_known(pager.total, current)
   place = Place { current, furthest, may_continue: pager.total is not :exactly(_) }
   pager.room - (widths.previous + widths.spacing + room_for_ends(place, widths) + widths.next)
+}
+
+pub spec fn leads_to(row: Row, page: Page) -> Bool {
+  row.previous.target == page
+    or row.next.target == page
+    or any item in row.items { item.label == :link(page) }
 }
 
 // The last page that's known to exist, given that the reader is on `current`.
