@@ -19,30 +19,47 @@ export fn Pager.clicks(self, from: Int, to: Int, max_rows: Size? = none) -> Int
     fails NoSuchPage | SearchTooLong {
   claim if succeeds { @is_fewest(from, to, result) }
   claim (fails NoSuchPage) == not (@total.allows(from) and @total.allows(to))
+  claim if @total.allows(from) and @total.allows(to) {
+    (fails SearchTooLong) == (max_rows is some(limit) and @rows_needed(from, to) > limit)
+  }
+
+  claim if fails SearchTooLong(failure) { max_rows == failure.max_rows }
+  claim if max_rows is some(limit) { Pager.row_at.calls.size <= limit }
 
   start = @total.checked_page(from)
   goal = @total.checked_page(to)
 
   // Only the next button goes past the pages that are known, so that stretch needs no search.
   edge = min(goal, @total.place_of(start).furthest)
-  to_edge = @search(start, edge, max_rows)
-  proof if edge < goal { past_the_known_pages(self, start, edge, to_edge, goal) }
-  to_edge + (goal - edge)
+  proof fewest_clicks_by_way_of_the_edge(self, start, edge, goal)
+  @search(start, edge, max_rows) + (goal - edge)
 }
 
 fn Pager.search(self, start: Page, goal: Page, max_rows: Size?) -> Size {
+  spec depth = min(@fewest_clicks(start, goal), (goal - start).abs() - 1)
+
   proved require @total.allows(start) and @total.allows(goal)
   claim if succeeds {
-    @is_fewest(start, goal, result) and result <= (goal - start).abs()
+    result == @fewest_clicks(start, goal) and result <= (goal - start).abs()
   }
 
+  claim fails == (max_rows is some(limit) and @pages_within(start, depth - 1) > limit)
+  claim if max_rows is some(limit) { Pager.row_at.calls.size <= limit }
+
+  proof fewest_clicks_is_the_least(self, start, goal)
+  proof pages_within_grows(self, start, -1, depth - 1)
   by_buttons = (goal - start).abs()
   var seen = Set.of([start]), frontier: List<Page> = [start]
   for clicks in 1..by_buttons {
     invariant every page: Page { seen.has(page) == @is_within(start, page, clicks - 1) }
     invariant every page: Page { frontier.has(page) == @is_fewest(start, page, clicks - 1) }
     invariant by_buttons == 0 or not seen.has(goal)
+    invariant Pager.row_at.calls.size == seen.size - frontier.size
+    invariant if max_rows is some(limit) { seen.size - frontier.size <= limit }
+    invariant seen.size - frontier.size == @pages_within(start, clicks - 2)
 
+    proof pages_within_is_a_size(self, start, clicks - 1, seen)
+    proof pages_within_grows(self, start, clicks - 1, depth - 1)
     if max_rows is some(limit) and seen.size > limit { fail SearchTooLong { max_rows: limit } }
     proof one_click_further(self, start, frontier, clicks)
     frontier = @explore(frontier, edit seen)
@@ -64,6 +81,8 @@ fn Pager.explore(self, frontier: [Page], edit seen: Set<Page>) -> List<Page> {
   claim every target: Page {
     result.has(target) == (seen.has(target) and not (old seen).has(target))
   }
+
+  claim seen.size == old seen.size + result.size and Pager.row_at.calls.size == frontier.size
 
   var found = List<Page>()
   for at, page in frontier {
@@ -98,6 +117,8 @@ fn Pager.targets_of(self, page: Page) -> List<Page> {
   proved require @total.allows(page)
   claim every target: Page { result.has(target) == @is_one_click(page, target) }
 
+  claim Pager.row_at.calls.size == 1
+
   @row_at(page).targets()
 }
 
@@ -122,4 +143,27 @@ pub spec fn Pager.is_within(self, from: Page, to: Page, clicks: Int) -> Bool {
 
 pub spec fn Pager.is_fewest(self, from: Page, to: Page, clicks: Int) -> Bool {
   @is_within(from, to, clicks) and not @is_within(from, to, clicks - 1)
+}
+
+// The buttons take a click for each page, so no count above that has to be tried.
+pub spec fn Pager.fewest_clicks(self, from: Page, to: Page) -> Int {
+  opaque
+
+  by_buttons = (to - from).abs()
+  range_list(0, by_buttons).find_where(clicks => @is_within(from, to, clicks)) else by_buttons
+}
+
+// The search needs the row of each page that's nearer than its goal, but stops a click short of the
+// way by buttons. If `to` isn't known to exist, the goal is the last page that is.
+pub spec fn Pager.rows_needed(self, from: Page, to: Page) -> Int {
+  goal = min(to, @total.place_of(from).furthest)
+  depth = min(@fewest_clicks(from, goal), (goal - from).abs() - 1)
+  @pages_within(from, depth - 1)
+}
+
+spec fn Pager.pages_within(self, from: Page, clicks: Int) -> Int {
+  opaque
+
+  range_list(1, max_page + 1)
+    .count(number => Page.of(number) is some(page) and @is_within(from, page, clicks))
 }

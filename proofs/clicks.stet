@@ -68,3 +68,89 @@ proof fn no_unknown_page_is_skipped(pager: Pager, start: Page, page: Page, click
     }
   }
 }
+
+proof fn more_clicks_get_there_too(pager: Pager, from: Page, to: Page, few: Int, many: Int) {
+  require few <= many
+  decreases many - few
+  claim if pager.is_within(from, to, few) { pager.is_within(from, to, many) }
+
+  if few < many { more_clicks_get_there_too(pager, from, to, few, many - 1) }
+}
+
+proof fn fewest_clicks_is_the_least(pager: Pager, from: Page, to: Page) {
+  spec fewest = pager.fewest_clicks(from, to)
+
+  require pager.total.allows(from), pager.total.allows(to)
+
+  claim 0 <= fewest <= (to - from).abs()
+  claim every clicks: Int { pager.is_within(from, to, clicks) == (clicks >= fewest) }
+
+  unfold pager.fewest_clicks(from, to)
+  buttons_get_there(pager, from, to)
+  prove pager.is_within(from, to, fewest)
+  prove every clicks in 0..fewest { not pager.is_within(from, to, clicks) } by {
+    prove range_list(0, (to - from).abs())[clicks] == clicks
+  }
+
+  prove every clicks: Int {
+    if clicks >= fewest { pager.is_within(from, to, clicks) }
+  } by {
+    more_clicks_get_there_too(pager, from, to, fewest, clicks)
+  }
+}
+
+proof fn fewest_clicks_by_way_of_the_edge(pager: Pager, start: Page, edge: Page, goal: Page) {
+  require pager.total.allows(start), pager.total.allows(goal)
+  require edge == min(goal, pager.total.place_of(start).furthest)
+  claim pager.is_fewest(start, goal, pager.fewest_clicks(start, edge) + (goal - edge))
+
+  fewest_clicks_is_the_least(pager, start, edge)
+  if edge < goal {
+    past_the_known_pages(pager, start, edge, pager.fewest_clicks(start, edge), goal)
+  }
+}
+
+proof fn pages_within_grows(pager: Pager, from: Page, few: Int, many: Int) {
+  claim if few <= many {
+    pager.pages_within(from, few) <= pager.pages_within(from, many)
+  }
+
+  claim if few < 0 { pager.pages_within(from, few) == 0 }
+  claim if many < 0 { pager.pages_within(from, many) == 0 }
+
+  unfold pager.pages_within(from, few)
+  unfold pager.pages_within(from, many)
+  if few <= many {
+    prove every page: Page {
+      if pager.is_within(from, page, few) { pager.is_within(from, page, many) }
+    } by {
+      more_clicks_get_there_too(pager, from, page, few, many)
+    }
+  }
+}
+
+proof fn pages_within_is_a_size(pager: Pager, from: Page, clicks: Int, pages: Set<Page>) {
+  require every page: Page { pages.has(page) == pager.is_within(from, page, clicks) }
+  claim pager.pages_within(from, clicks) == pages.size
+
+  unfold pager.pages_within(from, clicks)
+  distinct_pages_are_counted_once(pages.keys())
+}
+
+proof fn distinct_pages_are_counted_once(pages: [Page]) {
+  require pages.all_distinct(page => page)
+  claim range_list(1, max_page + 1)
+      .count(number => Page.of(number) is some(page) and pages.has(page))
+    == pages.size
+
+  if pages.last() is some(last) {
+    rest = pages[..pages.size - 1]
+    distinct_pages_are_counted_once(rest)
+    count_differs_at(
+      range_list(1, max_page + 1),
+      last - 1,
+      number => Page.of(number) is some(page) and pages.has(page),
+      number => Page.of(number) is some(page) and rest.has(page),
+    )
+  }
+}
