@@ -177,6 +177,7 @@ pub fn room_for_all(last: Page, widths: Widths, room: Size) -> Size? {
 pub fn all_labels(place: Place) -> List<Label> {
   claim result.size == place.furthest and result[place.current - 1] == :current(place.current)
   claim every i, label in result { label == label_for(i + 1, place.current) }
+  claim every page in 1..=place.furthest { is_shown(result, page) }
 
   List.filled_by(place.furthest, i => label_for(i + 1, place.current))
 }
@@ -332,5 +333,28 @@ proof fn no_jump_fits(ranked: [Stride], strip: Strip) {
     }
   } by {
     nearest_multiple_is_a_jump(page, stride, place.current)
+  }
+}
+
+pub proof fn all_labels_take_their_room(place: Place, widths: Widths) {
+  claim if all_labels(place) returns labels {
+    room_used(labels, widths) == widths.current_extra + room_for_links(place.furthest, widths)
+  }
+
+  // This saves a long search.
+  if all_labels(place) returns labels {
+    first_labels_take_their_room(labels, place.current, widths)
+  }
+}
+
+proof fn first_labels_take_their_room(labels: [Label], current: Page, widths: Widths) {
+  spec extra = if current <= labels.size { widths.current_extra } else { 0 }
+
+  require labels.size <= max_page, every i, label in labels { label == label_for(i + 1, current) }
+
+  claim room_used(labels, widths) == extra + room_for_links(labels.size, widths)
+
+  if labels.size > 0 {
+    first_labels_take_their_room(labels[..labels.size - 1], current, widths)
   }
 }

@@ -74,6 +74,7 @@ pub fn Widths.link(self, page: Page) -> Int {
 // Returns a width that's enough for the link to any page up to `last`. It allows for the widest
 // digit in every place, so it's exact when all the digits are equally wide.
 pub fn Widths.widest_link(self, last: Page) -> Int {
+  claim result == @link_around(digit_count(last) * @widest_digit(), digit_count(last))
   claim 1 <= result <= max_link
   claim every page: Page {
     if page <= last { @link(page) <= result }
@@ -88,8 +89,11 @@ pub fn Widths.widest_link(self, last: Page) -> Int {
     if page <= last { digits_are_no_wider(self, uniform, page, last) }
   }
 
+  proof equal_digits_add_up(uniform, widest, last)
   uniform.link(last)
 }
+
+spec fn Widths.widest_digit(self) -> Int { @digits.max() else 0 }
 
 spec fn Widths.link_around(self, digits_width: Int, digit_count: Int) -> Int {
   separators = (digit_count - 1) / 3
@@ -120,4 +124,11 @@ proof fn digits_are_no_wider(narrow: Widths, wide: Widths, low: Size, high: Size
     and digit_count(low) <= digit_count(high)
 
   if low > 0 { digits_are_no_wider(narrow, wide, low / 10, high / 10) }
+}
+
+proof fn equal_digits_add_up(widths: Widths, width: Int, number: Size) {
+  require every digit in widths.digits { digit == width }
+  claim widths.digits_width(number) == digit_count(number) * width
+
+  if number > 0 { equal_digits_add_up(widths, width, number / 10) }
 }

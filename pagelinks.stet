@@ -8,8 +8,8 @@ must not panic
 must terminate
 
 import ./choice {
-  all_labels, choose_labels, has_all_that_fit, keeps_priorities, room_for_all, room_for_links,
-  room_with_markers,
+  all_labels, all_labels_take_their_room, choose_labels, has_all_that_fit, keeps_priorities,
+  room_for_all, room_for_links, room_with_markers,
 }
 import ./label
 import ./measures
@@ -88,6 +88,10 @@ fn Pager.row_at(self, current: Page) -> Row {
   claim result.previous.width == @widths.previous and result.next.width == @widths.next
   claim result.previous.target == here.before() and result.next.target == here.after()
   claim result.is_spaced_by(@widths.spacing) and result.width == @row_width(here.furthest)
+  claim result.is_centered()
+  claim if @total is :exactly(_) and result.width == @width_with_every_page(here.furthest) {
+    every page in 1..=here.furthest { label.is_shown(result.labels(), page) }
+  }
 
   place = @total.place_of(current)
 
@@ -96,6 +100,7 @@ fn Pager.row_at(self, current: Page) -> Row {
   room = row.room_for_labels(@widths, width)
   if not place.may_continue and room_for_all(place.furthest, @widths, room) is some(needed) {
     // A short list gives back what it doesn't need, so that its buttons stay beside its links.
+    proof all_labels_take_their_room(place, @widths)  // This saves a long search.
     row.arrange(all_labels(place), place, @widths, width - (room - needed))
   } else {
     row.arrange(choose_labels(place, @widths, room), place, @widths, width)
@@ -127,7 +132,10 @@ pub spec fn Total.allows(self, number: Int) -> Bool {
 
 spec fn Pager.row_width(self, furthest: Page) -> Int {
   allowed = max(@room, least_room(@widths, furthest))
+  if @total is :exactly(_) { min(allowed, @width_with_every_page(furthest)) } else { allowed }
+}
+
+spec fn Pager.width_with_every_page(self, last: Page) -> Int {
   buttons = @widths.previous + @widths.spacing + @widths.next
-  with_every_page = buttons + @widths.current_extra + room_for_links(furthest, @widths)
-  if @total is :exactly(_) { min(allowed, with_every_page) } else { allowed }
+  buttons + @widths.current_extra + room_for_links(last, @widths)
 }

@@ -1,7 +1,7 @@
 // The package's rules, stated about the rows that a caller gets. This file is only here for its
 // proofs. `layout` itself claims that it returns a row for every page of the list.
 
-import ./choice { is_next_neighbor, room_for_ends }
+import ./choice { is_next_neighbor, room_for_ends, room_for_links }
 import ./jumps { is_jump, is_nearest_multiple, nearest_multiple_is_a_jump, strides }
 import ./label { Label, is_shown, room_used, unbroken_labels_increase }
 import ./pagelinks { Page, Pager, Row, Total, Widths, least_room }
@@ -93,6 +93,40 @@ pub proof fn everything_fits(pager: Pager, current: Page) {
     row.is_spaced_by(pager.widths.spacing)
       and row.width <= max(pager.room, least_room(pager.widths, last_known(pager.total, current)))
   }
+}
+
+// The rule above would hold of any row if `least_room` could be larger than it has to be.
+pub proof fn least_room_holds_just_the_buttons_and_one_page(widths: Widths, last: Page) {
+  claim least_room(widths, last)
+    == widths.previous
+      + widths.next
+      + 2 * widths.spacing
+      + widths.widest_link(last)
+      + widths.current_extra
+}
+
+// A short list shows every page and shrinks to them. Any other row takes all of its room.
+pub proof fn row_fills_its_room_unless_every_page_fits(pager: Pager, current: Page) {
+  spec widths = pager.widths
+  spec last = last_known(pager.total, current)
+  spec room = max(pager.room, least_room(widths, last))
+  spec with_every_page = widths.previous
+    + widths.spacing
+    + room_for_links(last, widths)
+    + widths.current_extra
+    + widths.next
+
+  claim if pager.layout(current) returns row {
+    if pager.total is :exactly(_) and with_every_page <= room {
+      row.width == with_every_page and every page in 1..=last { is_shown(row.labels(), page) }
+    } else {
+      row.width == room
+    }
+  }
+}
+
+pub proof fn items_are_centered(pager: Pager, current: Page) {
+  claim if pager.layout(current) returns row { row.is_centered() }
 }
 
 pub proof fn links_lead_to_known_pages(pager: Pager, current: Page) {

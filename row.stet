@@ -38,6 +38,7 @@ pub fn arrange(labels: [Label], place: Place, widths: Widths, row_width: Size) -
   claim result.labels() == labels
   claim every item in result.items { item.width == item.label.width(widths) }
   claim result.is_spaced_by(widths.spacing) and result.width == row_width
+  claim result.is_centered()
   claim result.previous.width == widths.previous and result.next.width == widths.next
   claim result.previous.target == place.before() and result.next.target == place.after()
 
@@ -78,4 +79,13 @@ pub spec fn Row.is_spaced_by(self, spacing: Int) -> Bool {
     })
     and last.x + last.width + spacing <= @next.x
     and @next.x + @next.width == @width
+}
+
+// The items have the same space on each side, apart from an odd unit on the right.
+pub spec fn Row.is_centered(self) -> Bool {
+  first = @items.first() else return false
+  last = @items[@items.size - 1]
+  left = first.x - (@previous.x + @previous.width)
+  right = @next.x - (last.x + last.width)
+  left <= right <= left + 1
 }
