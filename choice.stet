@@ -201,6 +201,8 @@ pub spec fn room_for_links(last: Int, widths: Widths) -> Int {
 
 // No end, jump or nearest hidden page is left out if a link to it would fit.
 pub spec fn has_all_that_fit(labels: [Label], place: Place, widths: Widths, room: Int) -> Bool {
+  opaque
+
   is_shown_if_it_fits(labels, 1, widths, room)
     and is_shown_if_it_fits(labels, place.furthest, widths, room)
     and (every page in 1..=place.furthest {
@@ -220,6 +222,8 @@ pub spec fn is_next_neighbor(page: Int, labels: [Label], current: Page) -> Bool 
 
 // The ends get the room first, and the neighbors and jumps share the rest.
 pub spec fn keeps_priorities(labels: [Label], place: Place, widths: Widths, room: Int) -> Bool {
+  opaque
+
   spare = room - room_for_ends(place, widths)
   (if spare >= 0 { is_shown(labels, 1) and is_shown(labels, place.furthest) })
     and shares_room(labels, place, widths, spare, strides(place.furthest))

@@ -129,7 +129,7 @@ pub spec fn Pager.is_one_click(self, from: Page, to: Page) -> Bool {
   @total.allows(to) and ((to - from).abs() == 1 or @links_to(from, to))
 }
 
-spec fn Pager.links_to(self, from: Page, to: Page) -> Bool {
+pub spec fn Pager.links_to(self, from: Page, to: Page) -> Bool {
   @row_at(from) returns _ and if @row_at(from) returns shown { shown.labels().has(:link(to)) }
 }
 

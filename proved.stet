@@ -3,8 +3,9 @@
 
 import ./choice { is_next_neighbor, room_for_ends, room_for_links }
 import ./jumps { is_jump, is_nearest_multiple, nearest_multiple_is_a_jump, strides }
-import ./label { Label, is_shown, room_used, unbroken_labels_increase }
+import ./label { Label, is_shown, is_shown_if_it_fits, room_used, unbroken_labels_increase }
 import ./pagelinks { Page, Pager, Row, Total, Widths, least_room }
+import ./row { room_for_labels }
 import ./strip { Place }
 
 pub proof fn current_page_is_always_shown(pager: Pager, current: Page) {
@@ -173,7 +174,10 @@ pub proof fn no_end_is_hidden_that_would_fit(pager: Pager, current: Page) {
       and not hides_needlessly(row, last_known(pager.total, current), pager)
   }
 
-  if pager.layout(current) returns row { packed_width_is_room_used(row, pager.widths) }
+  if pager.layout(current) returns row {
+    items_fit_as_labels_do(row, 1, pager)
+    items_fit_as_labels_do(row, last_known(pager.total, current), pager)
+  }
 }
 
 // The run of pages around the current one couldn't be any longer, on either side.
@@ -184,7 +188,7 @@ pub proof fn no_neighbor_is_hidden_that_would_fit(pager: Pager, current: Page, p
     not hides_needlessly(row, page, pager)
   }
 
-  if pager.layout(current) returns row { packed_width_is_room_used(row, pager.widths) }
+  if pager.layout(current) returns row { items_fit_as_labels_do(row, page, pager) }
 }
 
 pub proof fn no_jump_is_hidden_that_would_fit(pager: Pager, current: Page, page: Page) {
@@ -192,7 +196,7 @@ pub proof fn no_jump_is_hidden_that_would_fit(pager: Pager, current: Page, page:
 
   claim if pager.layout(current) returns row { not hides_needlessly(row, page, pager) }
 
-  if pager.layout(current) returns row { packed_width_is_room_used(row, pager.widths) }
+  if pager.layout(current) returns row { items_fit_as_labels_do(row, page, pager) }
 }
 
 // If the room would hold `< 1 … [57] … 99 >`, nothing else takes it from the two ends.
@@ -243,7 +247,14 @@ pub proof fn jumps_and_neighbors_take_turns(pager: Pager, current: Page, rank: S
 
 // `clicks` claims that its count is the fewest steps of `is_one_click`. Those are the real clicks.
 pub proof fn one_click_is_what_the_row_offers(pager: Pager, from: Page, to: Page) {
-  claim if pager.layout(from) returns row { pager.is_one_click(from, to) == leads_to(row, to) }
+  claim if pager.layout(from) returns row { pager.is_one_click(from, to) == row.leads_to(to) }
+
+  // This saves a long search.
+  if pager.layout(from) returns row {
+    prove pager.links_to(from, to) == row.labels().has(:link(to))
+    prove if row.labels().has(:link(to)) { pager.total.allows(to) }
+    unfold pager.is_one_click(from, to)
+  }
 }
 
 // No reader can beat the count, whichever pages they go through.
@@ -271,9 +282,16 @@ proof fn route_gets_there(pager: Pager, route: [Page], steps: Int, clicks: Int) 
   }
 }
 
-proof fn packed_width_is_room_used(row: Row, widths: Widths) {
+proof fn items_fit_as_labels_do(row: Row, page: Page, pager: Pager) {
+  spec widths = pager.widths
+
+  require row.previous.width == widths.previous, row.next.width == widths.next
   require every item in row.items { item.width == item.label.width(widths) }
-  claim row.items.sum(item => item.width + widths.spacing) == room_used(row.labels(), widths)
+
+  claim hides_needlessly(row, page, pager)
+    != is_shown_if_it_fits(row.labels(), page, widths, room_for_labels(widths, pager.room))
+
+  prove row.items.sum(item => item.width + widths.spacing) == room_used(row.labels(), widths)
 }
 
 // A marker hides this page, though the row has room for its link and for any marker that that adds.
@@ -290,12 +308,6 @@ pub spec fn room_after_ends(pager: Pager, current: Page) -> Int {
   furthest = last_known(pager.total, current)
   place = Place { current, furthest, may_continue: pager.total is not :exactly(_) }
   pager.room - (widths.previous + widths.spacing + room_for_ends(place, widths) + widths.next)
-}
-
-pub spec fn leads_to(row: Row, page: Page) -> Bool {
-  row.previous.target == page
-    or row.next.target == page
-    or any item in row.items { item.label == :link(page) }
 }
 
 // The last page that's known to exist, given that the reader is on `current`.

@@ -20,6 +20,8 @@ pub Row is Shown {
 
 // Returns the pages that are one click away, by a button or a link. A page may appear twice.
 pub fn Row.targets(self) -> List<Page> {
+  claim every page: Page { result.has(page) == @leads_to(page) }
+
   var pages = @items.filter_map(item => if item.label is :link(page) { page } else { none })
   if @previous.target is some(page) { pages.push(page) }
   if @next.target is some(page) { pages.push(page) }
@@ -66,6 +68,10 @@ pub fn arrange(labels: [Label], place: Place, widths: Widths, row_width: Size) -
 }
 
 pub spec fn Row.labels(self) -> [Label] { @items.map(item => item.label) }
+
+pub spec fn Row.leads_to(self, page: Page) -> Bool {
+  @previous.target == page or @next.target == page or @labels().has(:link(page))
+}
 
 // Everything is inside the row and in order, with at least `spacing` between one thing and the
 // next.
