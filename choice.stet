@@ -1,5 +1,7 @@
 // Decides what the room between the buttons is spent on.
 
+part choice_rules, proofs/choice
+
 import ./jumps {
   Stride, is_jump, is_nearest_multiple, is_round, jump_back, jump_forward,
   nearest_multiple_is_a_jump, strides,
@@ -184,181 +186,4 @@ pub fn all_labels(place: Place) -> List<Label> {
 
 fn label_for(page: Page, current: Page) -> Label {
   if page == current { :current(page) } else { :link(page) }
-}
-
-// The room for the current page with a marker on each side.
-pub spec fn room_with_markers(current: Page, widths: Widths) -> Int {
-  Label.current(current).advance(widths) + 2 * (widths.gap + widths.spacing)
-}
-
-pub spec fn room_for_links(last: Int, widths: Widths) -> Int {
-  if Page.of(last) is some(page) {
-    room_for_links(last - 1, widths) + widths.link(page) + widths.spacing
-  } else {
-    0
-  }
-}
-
-// No end, jump or nearest hidden page is left out if a link to it would fit.
-pub spec fn has_all_that_fit(labels: [Label], place: Place, widths: Widths, room: Int) -> Bool {
-  opaque
-
-  is_shown_if_it_fits(labels, 1, widths, room)
-    and is_shown_if_it_fits(labels, place.furthest, widths, room)
-    and (every page in 1..=place.furthest {
-      if is_jump(page, place.current) { is_shown_if_it_fits(labels, page, widths, room) }
-    })
-    and every page in 1..=place.furthest {
-      if is_next_neighbor(page, labels, place.current) {
-        is_shown_if_it_fits(labels, page, widths, room)
-      }
-    }
-}
-
-// No page between this one and the current one is hidden.
-pub spec fn is_next_neighbor(page: Int, labels: [Label], current: Page) -> Bool {
-  every between in min(page, current) + 1..max(page, current) { is_shown(labels, between) }
-}
-
-// The ends get the room first, and the neighbors and jumps share the rest.
-pub spec fn keeps_priorities(labels: [Label], place: Place, widths: Widths, room: Int) -> Bool {
-  opaque
-
-  spare = room - room_for_ends(place, widths)
-  (if spare >= 0 { is_shown(labels, 1) and is_shown(labels, place.furthest) })
-    and shares_room(labels, place, widths, spare, strides(place.furthest))
-}
-
-// The room for `1 … [57] … 99`, without the labels that would stand for no page, and with another
-// marker if the list may continue.
-pub spec fn room_for_ends(place: Place, widths: Widths) -> Int {
-  marker = widths.gap + widths.spacing
-  var room = Label.current(place.current).advance(widths)
-  if place.current > 1 { room += widths.link(1) + widths.spacing }
-  if place.current > 2 { room += marker }
-  if place.current < place.furthest - 1 { room += marker }
-  if place.current < place.furthest { room += widths.link(place.furthest) + widths.spacing }
-  if place.may_continue { room += marker }
-  room
-}
-
-// `1 [2] 3` may fit where no row with a marker does. `room_for_all` finds that row.
-spec fn is_middle_of_three(place: Place) -> Bool { place.current == 2 and place.last() == 3 }
-
-spec fn has_first_choices(strip: Strip) -> Bool {
-  is_middle_of_three(strip.place)
-    or keeps_priorities(strip.labels, strip.place, strip.widths, strip.room)
-}
-
-// The neighbors and jumps that `spare` is sure to hold are shown, so neither crowds out the other.
-spec fn shares_room(
-  labels: [Label],
-  place: Place,
-  widths: Widths,
-  spare: Int,
-  ranked: [Stride],
-) -> Bool {
-  (if room_for_pairs(1, 0, place, widths) <= spare { shows_neighbors(labels, place, 1) })
-    and every rank, stride in ranked {
-      if room_for_pairs(rank / 3 + 1, rank + 1, place, widths) <= spare {
-        shows_neighbors(labels, place, rank / 3 + 1) and shows_jumps(labels, place, stride)
-      }
-    }
-}
-
-// Enough room for so many neighbors and jumps on each side. A jump may add a marker.
-spec fn room_for_pairs(neighbors: Int, jumps: Int, place: Place, widths: Widths) -> Int {
-  link = widths.widest_link(place.furthest) + widths.spacing
-  2 * neighbors * link + 2 * jumps * (link + widths.gap + widths.spacing)
-}
-
-spec fn shows_neighbors(labels: [Label], place: Place, distance: Int) -> Bool {
-  every page in 1..=place.furthest {
-    if (page - place.current).abs() <= distance { is_shown(labels, page) }
-  }
-}
-
-spec fn shows_jumps(labels: [Label], place: Place, stride: Stride) -> Bool {
-  (forward, back) = (jump_forward(place.current, stride), jump_back(place.current, stride))
-  (forward > place.furthest or is_shown(labels, forward)) and (back < 1 or is_shown(labels, back))
-}
-
-// The run goes this far on each side, or else to the end of the known pages.
-spec fn Neighbors.reach(self, distance: Int, place: Place) -> Bool {
-  @first <= max(place.current - distance, 1)
-    and @last >= min(place.current + distance, place.furthest)
-}
-
-spec fn is_done_with_jumps(strip: Strip, stride: Stride) -> Bool {
-  strip.is_done_with(jump_forward(strip.place.current, stride))
-    and strip.is_done_with(jump_back(strip.place.current, stride))
-}
-
-spec fn Neighbors.are_shown(self, strip: Strip) -> Bool {
-  @first <= strip.place.current <= @last <= strip.place.furthest
-    and every page in @first..=@last { strip.shows(page) }
-}
-
-spec fn Neighbors.is_stuck(self, strip: Strip) -> Bool {
-  strip.is_done_with(@last + 1)
-    and (@last == strip.place.furthest or not strip.shows(@last + 1))
-    and strip.is_done_with(@first - 1)
-    and (@first == 1 or not strip.shows(@first - 1))
-}
-
-proof fn no_neighbor_fits(neighbors: Neighbors, strip: Strip) {
-  require neighbors.are_shown(strip), neighbors.is_stuck(strip)
-  claim every page in 1..=strip.place.furthest {
-    if is_next_neighbor(page, strip.labels, strip.place.current) { strip.is_done_with(page) }
-  } by {
-    prove neighbors.first - 1 <= page <= neighbors.last + 1
-    shown_page_is_not_hidden(strip.labels, page)
-  }
-}
-
-proof fn no_jump_fits(ranked: [Stride], strip: Strip) {
-  spec place = strip.place
-
-  require every stride: Stride {
-    if is_round(stride) and stride < place.furthest { ranked.has(stride) }
-  }
-
-  require every stride in ranked { is_done_with_jumps(strip, stride) }
-
-  claim every page in 1..place.furthest {
-    if is_jump(page, place.current) { strip.is_done_with(page) }
-  }
-
-  prove every page in 1..place.furthest {
-    every stride: Stride {
-      if is_round(stride) and is_nearest_multiple(page, stride, place.current) {
-        strip.is_done_with(page)
-      }
-    }
-  } by {
-    nearest_multiple_is_a_jump(page, stride, place.current)
-  }
-}
-
-pub proof fn all_labels_take_their_room(place: Place, widths: Widths) {
-  claim if all_labels(place) returns labels {
-    room_used(labels, widths) == widths.current_extra + room_for_links(place.furthest, widths)
-  }
-
-  // This saves a long search.
-  if all_labels(place) returns labels {
-    first_labels_take_their_room(labels, place.current, widths)
-  }
-}
-
-proof fn first_labels_take_their_room(labels: [Label], current: Page, widths: Widths) {
-  spec extra = if current <= labels.size { widths.current_extra } else { 0 }
-
-  require labels.size <= max_page, every i, label in labels { label == label_for(i + 1, current) }
-
-  claim room_used(labels, widths) == extra + room_for_links(labels.size, widths)
-
-  if labels.size > 0 {
-    first_labels_take_their_room(labels[..labels.size - 1], current, widths)
-  }
 }

@@ -116,7 +116,6 @@ fn Pager.explore(self, frontier: [Page], edit seen: Set<Page>) -> List<Page> {
 fn Pager.targets_of(self, page: Page) -> List<Page> {
   proved require @total.allows(page)
   claim every target: Page { result.has(target) == @is_one_click(page, target) }
-
   claim Pager.row_at.calls.size == 1
 
   @row_at(page).targets()

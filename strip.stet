@@ -34,59 +34,11 @@ pub type Strip {
   claim covers_list(@labels, @place)
   claim shows_current(@labels, @place.current)
   claim stops_at(@labels, @place.furthest)
+  // No two markers are side by side.
   claim every i in 1..@labels.size {
     @labels[i - 1] is not :gap(_, _) or @labels[i] is not :gap(_, _)
   }
   claim every pub method { @grew_from(old self) }
-
-// Either nothing has changed, or links were added and the row fits.
-pub spec fn Strip.grew_from(self, before: Strip) -> Bool {
-  @place == before.place
-    and @widths == before.widths
-    and @room == before.room
-    and (every page: Page {
-      if before.shows(page) { @shows(page) }
-    })
-    and (identical(self, before) or (@link_count() > before.link_count() and @used <= @room))
-}
-
-// Offering this page would change nothing: it doesn't exist, is shown already or doesn't fit.
-pub spec fn Strip.is_done_with(self, number: Int) -> Bool {
-  if 1 <= number <= @place.furthest { is_shown_if_it_fits(@labels, number, @widths, @room) }
-}
-
-// The page is shown, unless it isn't known to exist.
-pub spec fn Strip.shows(self, number: Int) -> Bool {
-  if 1 <= number <= @place.furthest { is_shown(@labels, number) }
-}
-
-// Only the current page is shown, as in a new strip.
-pub spec fn Strip.is_bare(self) -> Bool {
-  markers = Int(@place.current > 1) + Int(@hides(@place.current + 1))
-  @used
-      == Label.current(@place.current).advance(@widths) + markers * (@widths.gap + @widths.spacing)
-    and every page: Int { is_shown(@labels, page) == (page == @place.current) }
-}
-
-pub spec fn Strip.hides(self, number: Int) -> Bool {
-  1 <= number <= (@place.last() else max_page) and not is_shown(@labels, number)
-}
-
-// How much more room the strip would use if it showed this page.
-pub spec fn Strip.room_to_show(self, number: Int) -> Int {
-  if @shows(number) { return 0 }
-  marker = @widths.gap + @widths.spacing
-  before = if @hides(number - 1) { marker } else { 0 }
-  after = if @hides(number + 1) { marker } else { 0 }
-  before + @widths.link(number) + @widths.spacing + after - marker
-}
-
-// The labels run from the list's first page to its last.
-pub spec fn covers_list(labels: [Label], place: Place) -> Bool {
-  labels.size > 0
-    and labels[0].first_page() == 1
-    and labels[labels.size - 1].last_page() == (place.last() else max_page)
-}
 
 pub fn Strip.new(place: Place, widths: Widths, room: Size) -> Strip {
   claim result.place == place and result.widths == widths and result.room == room
@@ -161,6 +113,55 @@ fn split_gap(first: Page, last: Page?, shown: Label) -> List<Label> {
   parts.push(shown)
   if page < (last else max_page) { parts.push(:gap(page + 1, last)) }
   parts
+}
+
+// The labels run from the list's first page to its last.
+pub spec fn covers_list(labels: [Label], place: Place) -> Bool {
+  labels.size > 0
+    and labels[0].first_page() == 1
+    and labels[labels.size - 1].last_page() == (place.last() else max_page)
+}
+
+// Either nothing has changed, or links were added and the row fits.
+pub spec fn Strip.grew_from(self, before: Strip) -> Bool {
+  @place == before.place
+    and @widths == before.widths
+    and @room == before.room
+    and (every page: Page {
+      if before.shows(page) { @shows(page) }
+    })
+    and (identical(self, before) or (@link_count() > before.link_count() and @used <= @room))
+}
+
+// Offering this page would change nothing: it doesn't exist, is shown already or doesn't fit.
+pub spec fn Strip.is_done_with(self, number: Int) -> Bool {
+  if 1 <= number <= @place.furthest { is_shown_if_it_fits(@labels, number, @widths, @room) }
+}
+
+// The page is shown, unless it isn't known to exist.
+pub spec fn Strip.shows(self, number: Int) -> Bool {
+  if 1 <= number <= @place.furthest { is_shown(@labels, number) }
+}
+
+pub spec fn Strip.hides(self, number: Int) -> Bool {
+  1 <= number <= (@place.last() else max_page) and not is_shown(@labels, number)
+}
+
+// Only the current page is shown, as in a new strip.
+pub spec fn Strip.is_bare(self) -> Bool {
+  markers = Int(@place.current > 1) + Int(@hides(@place.current + 1))
+  @used
+      == Label.current(@place.current).advance(@widths) + markers * (@widths.gap + @widths.spacing)
+    and every page: Int { is_shown(@labels, page) == (page == @place.current) }
+}
+
+// How much more room the strip would use if it showed this page.
+pub spec fn Strip.room_to_show(self, number: Int) -> Int {
+  if @shows(number) { return 0 }
+  marker = @widths.gap + @widths.spacing
+  before = if @hides(number - 1) { marker } else { 0 }
+  after = if @hides(number + 1) { marker } else { 0 }
+  before + @widths.link(number) + @widths.spacing + after - marker
 }
 
 proof fn markers_end_at_shown_pages(strip: Strip, at: Int, page: Page) {

@@ -1,0 +1,88 @@
+// Lemmas for the claims in choice.stet, and terms for its helpers' claims.
+
+part of choice
+
+spec fn has_first_choices(strip: Strip) -> Bool {
+  is_middle_of_three(strip.place)
+    or keeps_priorities(strip.labels, strip.place, strip.widths, strip.room)
+}
+
+spec fn is_done_with_jumps(strip: Strip, stride: Stride) -> Bool {
+  strip.is_done_with(jump_forward(strip.place.current, stride))
+    and strip.is_done_with(jump_back(strip.place.current, stride))
+}
+
+// The run goes this far on each side, or else to the end of the known pages.
+spec fn Neighbors.reach(self, distance: Int, place: Place) -> Bool {
+  @first <= max(place.current - distance, 1)
+    and @last >= min(place.current + distance, place.furthest)
+}
+
+spec fn Neighbors.are_shown(self, strip: Strip) -> Bool {
+  @first <= strip.place.current <= @last <= strip.place.furthest
+    and every page in @first..=@last { strip.shows(page) }
+}
+
+spec fn Neighbors.is_stuck(self, strip: Strip) -> Bool {
+  strip.is_done_with(@last + 1)
+    and (@last == strip.place.furthest or not strip.shows(@last + 1))
+    and strip.is_done_with(@first - 1)
+    and (@first == 1 or not strip.shows(@first - 1))
+}
+
+proof fn no_neighbor_fits(neighbors: Neighbors, strip: Strip) {
+  require neighbors.are_shown(strip), neighbors.is_stuck(strip)
+  claim every page in 1..=strip.place.furthest {
+    if is_next_neighbor(page, strip.labels, strip.place.current) { strip.is_done_with(page) }
+  } by {
+    prove neighbors.first - 1 <= page <= neighbors.last + 1
+    shown_page_is_not_hidden(strip.labels, page)
+  }
+}
+
+proof fn no_jump_fits(ranked: [Stride], strip: Strip) {
+  spec place = strip.place
+
+  require every stride: Stride {
+    if is_round(stride) and stride < place.furthest { ranked.has(stride) }
+  }
+
+  require every stride in ranked { is_done_with_jumps(strip, stride) }
+
+  claim every page in 1..place.furthest {
+    if is_jump(page, place.current) { strip.is_done_with(page) }
+  }
+
+  prove every page in 1..place.furthest {
+    every stride: Stride {
+      if is_round(stride) and is_nearest_multiple(page, stride, place.current) {
+        strip.is_done_with(page)
+      }
+    }
+  } by {
+    nearest_multiple_is_a_jump(page, stride, place.current)
+  }
+}
+
+pub proof fn all_labels_take_their_room(place: Place, widths: Widths) {
+  claim if all_labels(place) returns labels {
+    room_used(labels, widths) == widths.current_extra + room_for_links(place.furthest, widths)
+  }
+
+  // This saves a long search.
+  if all_labels(place) returns labels {
+    first_labels_take_their_room(labels, place.current, widths)
+  }
+}
+
+proof fn first_labels_take_their_room(labels: [Label], current: Page, widths: Widths) {
+  spec extra = if current <= labels.size { widths.current_extra } else { 0 }
+
+  require labels.size <= max_page, every i, label in labels { label == label_for(i + 1, current) }
+
+  claim room_used(labels, widths) == extra + room_for_links(labels.size, widths)
+
+  if labels.size > 0 {
+    first_labels_take_their_room(labels[..labels.size - 1], current, widths)
+  }
+}
