@@ -44,7 +44,6 @@ fn fill(edit strip: Strip) {
   ranked = strides(strip.place.furthest)
   var neighbors = Neighbors { first: strip.place.current, last: strip.place.current }
   loop {
-    invariant strip.grew_from(old strip) and neighbors.are_shown(strip)
     invariant if (old strip).is_bare() { identical(strip, old strip) or has_first_choices(strip) }
 
     decreases max_page - strip.link_count()

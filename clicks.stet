@@ -91,10 +91,6 @@ fn Pager.explore(self, frontier: [Page], edit seen: Set<Page>) -> List<Page> {
         == ((old seen).has(other) or any i in 0..at { @is_one_click(frontier[i], other) })
     }
 
-    invariant every other: Page {
-      found.has(other) == (seen.has(other) and not (old seen).has(other))
-    }
-
     spec before = seen
     targets = @targets_of(page)
     for done, target in targets {

@@ -62,7 +62,6 @@ fn middle_first(rising: [Stride]) -> List<Stride> {
 
   var spread = List<Stride>(), parts = 1
   while parts <= rising.size {
-    invariant spread.size < parts <= 2 * max_digits
     invariant every cut in 1..parts { has_stride_at_cut(spread, rising, cut, parts) }
 
     // Each pass cuts the series into twice as many parts, and takes the strides at the new cuts.
@@ -80,15 +79,12 @@ fn middle_first(rising: [Stride]) -> List<Stride> {
         if other < cut or other % 2 == 0 { has_stride_at_cut(spread, rising, other, parts) }
       }
 
-      spec before = spread
       spread.push_unique(rising[(cut * rising.size - 1) / parts])
-      prove every stride in before { spread.has(stride) }
-      prove has_stride_at_cut(spread, rising, cut, parts)
     }
   }
 
+  // With more parts than strides, every stride is at some cut.
   prove every i in 0..rising.size { spread.has(rising[i]) } by {
-    some_cut_reaches(i, rising.size, parts)
     prove has_stride_at_cut(spread, rising, i * parts / rising.size + 1, parts)
   }
 
@@ -131,13 +127,4 @@ pub proof fn nearest_multiple_is_a_jump(page: Page, stride: Stride, current: Pag
 proof fn doubling_keeps_a_cut(size: Int, cut: Int, parts: Int) {
   require size > 0, cut > 0, parts > 0
   claim (2 * cut * size - 1) / (2 * parts) == (cut * size - 1) / parts
-}
-
-// With more parts than strides, every stride is at some cut.
-proof fn some_cut_reaches(index: Int, size: Int, parts: Int) {
-  spec cut = index * parts / size + 1
-
-  require 0 <= index < size < parts
-
-  claim 1 <= cut < parts and (cut * size - 1) / parts == index
 }

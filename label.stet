@@ -127,6 +127,7 @@ pub proof fn shown_page_is_not_hidden(labels: [Label], page: Int) {
     every label in labels { not label.hides(page) }
   }
 
+  // No two labels share a page.
   prove every j in 0..labels.size {
     every i in 0..j { labels[i].last_page() < labels[j].first_page() }
   } by {

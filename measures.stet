@@ -61,6 +61,8 @@ pub fn Widths.link(self, page: Page) -> Int {
   while rest > 0 {
     // The digits that are done and those that are left make up the whole number.
     invariant count + digit_count(rest) == digit_count(page)
+
+    // Their widths add up in the same way.
     invariant width + @digits_width(rest) == @padding + @digits_width(page)
 
     width += @digits[rest % 10]

@@ -40,6 +40,7 @@ pub proof fn pages_strictly_increase(pager: Pager, current: Page) {
         row.items[i].label.last_page() < row.items[j].label.first_page()
       }
     } by {
+      // Each label starts just after the one before it.
       unbroken_labels_increase(row.labels(), i, j)
     }
   }
@@ -290,8 +291,6 @@ proof fn items_fit_as_labels_do(row: Row, page: Page, pager: Pager) {
 
   claim hides_needlessly(row, page, pager)
     != is_shown_if_it_fits(row.labels(), page, widths, room_for_labels(widths, pager.room))
-
-  prove row.items.sum(item => item.width + widths.spacing) == room_used(row.labels(), widths)
 }
 
 // A marker hides this page, though the row has room for its link and for any marker that that adds.

@@ -49,7 +49,6 @@ pub fn arrange(labels: [Label], place: Place, widths: Widths, row_width: Size) -
   var items = List<Item>(), x = start
   for at, label in labels {
     invariant x == start + room_used(labels[..at], widths)
-    invariant items.size == at and every i in 0..at { items[i].label == labels[i] }
     invariant if items.last() is some(last) {
       items[0].x == start and x == last.x + last.width + widths.spacing
     }

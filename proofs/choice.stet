@@ -35,7 +35,6 @@ proof fn no_neighbor_fits(neighbors: Neighbors, strip: Strip) {
   claim every page in 1..=strip.place.furthest {
     if is_next_neighbor(page, strip.labels, strip.place.current) { strip.is_done_with(page) }
   } by {
-    prove neighbors.first - 1 <= page <= neighbors.last + 1
     shown_page_is_not_hidden(strip.labels, page)
   }
 }

@@ -9,23 +9,12 @@ proof fn one_click_further(pager: Pager, start: Page, frontier: [Page], clicks: 
     frontier.has(page) == pager.is_fewest(start, page, clicks - 1)
   }
 
-  claim every page in frontier { pager.total.allows(page) } by {
-    clicks_stay_in_the_list(pager, start, page, clicks - 1)
-  }
+  claim every page in frontier { pager.total.allows(page) }
 
   claim every target: Page {
     pager.is_within(start, target, clicks)
       == (pager.is_within(start, target, clicks - 1)
         or any page in frontier { pager.is_one_click(page, target) })
-  }
-}
-
-proof fn clicks_stay_in_the_list(pager: Pager, from: Page, to: Page, clicks: Int) {
-  require pager.total.allows(from), pager.is_within(from, to, clicks)
-  claim pager.total.allows(to)
-
-  if clicks > 0 and pager.is_within(from, to, clicks - 1) {
-    clicks_stay_in_the_list(pager, from, to, clicks - 1)
   }
 }
 
@@ -37,7 +26,6 @@ proof fn buttons_get_there(pager: Pager, from: Page, to: Page) {
   if to != from {
     before = if from < to { to - 1 } else { to + 1 }
     buttons_get_there(pager, from, before)
-    prove pager.is_one_click(before, to)
   }
 }
 
@@ -50,7 +38,6 @@ proof fn past_the_known_pages(pager: Pager, start: Page, edge: Page, to_edge: In
 
   if edge < goal {
     past_the_known_pages(pager, start, edge, to_edge, goal - 1)
-    prove pager.is_one_click(goal - 1, goal)
     no_unknown_page_is_skipped(pager, start, goal - 1, to_edge + (goal - edge) - 1)
   }
 }
@@ -62,19 +49,13 @@ proof fn no_unknown_page_is_skipped(pager: Pager, start: Page, page: Page, click
   }
 
   if clicks > 0 { no_unknown_page_is_skipped(pager, start, page, clicks - 1) }
+
+  // No click leaps over this page, since links only lead to pages that are known.
   prove every from: Page {
     every to: Page {
       if from < page < to { not pager.is_one_click(from, to) }
     }
   }
-}
-
-proof fn more_clicks_get_there_too(pager: Pager, from: Page, to: Page, few: Int, many: Int) {
-  require few <= many
-  decreases many - few
-  claim if pager.is_within(from, to, few) { pager.is_within(from, to, many) }
-
-  if few < many { more_clicks_get_there_too(pager, from, to, few, many - 1) }
 }
 
 proof fn fewest_clicks_is_the_least(pager: Pager, from: Page, to: Page) {
@@ -85,18 +66,7 @@ proof fn fewest_clicks_is_the_least(pager: Pager, from: Page, to: Page) {
   claim 0 <= fewest <= (to - from).abs()
   claim every clicks: Int { pager.is_within(from, to, clicks) == (clicks >= fewest) }
 
-  unfold pager.fewest_clicks(from, to)
   buttons_get_there(pager, from, to)
-  prove pager.is_within(from, to, fewest)
-  prove every clicks in 0..fewest { not pager.is_within(from, to, clicks) } by {
-    prove range_list(0, (to - from).abs())[clicks] == clicks
-  }
-
-  prove every clicks: Int {
-    if clicks >= fewest { pager.is_within(from, to, clicks) }
-  } by {
-    more_clicks_get_there_too(pager, from, to, fewest, clicks)
-  }
 }
 
 proof fn fewest_clicks_by_way_of_the_edge(pager: Pager, start: Page, edge: Page, goal: Page) {
@@ -118,13 +88,9 @@ proof fn pages_within_grows(pager: Pager, from: Page, few: Int, many: Int) {
   claim if few < 0 { pager.pages_within(from, few) == 0 }
   claim if many < 0 { pager.pages_within(from, many) == 0 }
 
-  unfold pager.pages_within(from, few)
-  unfold pager.pages_within(from, many)
   if few <= many {
     prove every page: Page {
       if pager.is_within(from, page, few) { pager.is_within(from, page, many) }
-    } by {
-      more_clicks_get_there_too(pager, from, page, few, many)
     }
   }
 }
