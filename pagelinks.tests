@@ -69,3 +69,9 @@ test "nothing comes after the highest page number" {
   row = in_columns(:unknown, 26).layout(max_page)
   expect "{row}" == "< 1 … [9007199254740991] >" and row.next.target is none
 }
+
+test "a failure names the number that caused it" {
+  expect "{NoSuchPage { number: 91 }}" == "there's no page 91"
+  expect "{SearchTooLong { max_rows: 8 }}"
+    == "counting the clicks takes more than max_rows (8) rows"
+}
