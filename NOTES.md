@@ -13,6 +13,9 @@
 5. Nothing overlaps, and the row stays inside my room unless that's below the least room.
 6. No link leads to a page that isn't known to exist, and pages that are skipped between two links are always marked.
 7. The click count is the fewest clicks that really get me from one page to the other.
+8. Counting clicks fails only for a page outside the list, or if it needs more than `max_rows` rows, and it never lays out more than that.
+9. No marker hides an end, a jump or the nearest hidden page if its link would fit too.
+10. The ends get the room first, then the two nearest neighbors, and then neither jumps nor neighbors crowd out the others.
 
 ## Other rules
 - If there's room for only one of a pair of neighbors or jumps, the forward one gets it. Of the two ends, page 1 does.
@@ -21,3 +24,4 @@
 - Each side is offered one more neighbor for every three jumps, and neighbors get the room that's left at the end.
 - A link that doesn't fit is skipped, and a later one that's narrower may still be shown. If a link frees room by replacing a wider marker, those that were skipped are tried again.
 - If the spare room is odd, the extra unit goes on the right.
+- `clicks` needs a row for each page that's fewer clicks away than its goal. If no link beats the buttons, it doesn't need the furthest of those, so adjacent pages need no rows. For a page that isn't known to exist, the goal is the last one that is.

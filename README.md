@@ -50,7 +50,7 @@ Pages run from 1 to 2^53 - 1. `layout` and `clicks` take any number, and fail wi
 
 **The room** includes the buttons, which sit at its edges with the rest centered between them. If an exact total's pages all fit, the row shrinks to them. If the markers don't fit beside the current page, it stands alone. Below `least_room`, the row overflows so that the current page is still shown, and `row.width` is then above `room`.
 
-**Speed.** An ordinary row takes a few microseconds, though one of 100,000 links takes a second, and that grows with the square. `clicks` may lay out most of the list's rows, which takes about 10 ms for 5,000 pages, 2 s for a million, and 30 s and 300 MB for ten million. To limit that, pass `max_rows`, and it fails with `SearchTooLong` where it would need more.
+**Speed.** An ordinary row takes a few microseconds, though one of 100,000 links takes a second, and that grows with the square. `clicks` may lay out most of the list's rows, which takes about 10 ms for 5,000 pages, 2 s for a million, and 30 s and 300 MB for ten million. To limit that, pass `max_rows`, and it fails with `SearchTooLong` where it would need more. It needs at most one row for each page that's fewer clicks away than `to`.
 
 ## What's proved
 
@@ -63,12 +63,24 @@ These hold for every total, page, room and set of widths (proved.stet):
 - Nothing overlaps, and the row fits any room that's at least the `least_room` of the last known page.
 - Links lead only to pages that are known to exist. The buttons move by one page, and lack a target only at the list's ends.
 - Every page is shown or under a marker, unless the current page stands alone for want of room for two markers.
+- The row takes all of its room, unless an exact total's pages all fit, when it shows them all and shrinks to them. The items are centered between the buttons, and `least_room` is just what the table above says.
+- Among the pages that are known to exist, no marker hides an end, a jump or the nearest hidden page on either side, if that page's link would fit in the row too. A jump is the nearest multiple of 5, 10, 20, 50, 100 and so on that's at least two pages away, on each side.
+- If the room would hold a row like `< 1 … [2347] … 5000 >`, page 1 and the last known page are both shown. With room for two more links, so are the current page's two neighbors.
+- After that, each size of jump in turn is shown on both sides, with two more neighbors for every three sizes, as far as the room is sure to hold them. Here and for the first neighbors, every link is counted at the widest, and every jump with a marker of its own.
+
+These hold for every call of `clicks` (clicks.stet):
+
+- The rows' links and buttons do get a reader there in that many clicks, and no way is shorter.
+- It fails with `NoSuchPage` just when one of the pages is outside the list. Otherwise it fails just when it needs more than `max_rows` rows, and it never lays out more than that.
 
 It's also proved that `layout` refuses only the pages outside the list, and that no call panics or runs forever, given enough memory.
 
 ## What's only tested
 
-- That `clicks` finds the shortest way, by comparing it with another algorithm on small lists.
-- Which ends, neighbors and jumps are chosen, that they fill the room, and that they keep a long list's pages a few clicks apart.
+- The order in which the sizes of jump take their turns.
+- Which link wins when there's room for only one of a pair, or for more than the rules above are sure of.
+- That a long list's row has no links but ends, neighbors, jumps and single pages between them.
+- That the jumps keep a list of 5,000 pages a few clicks apart.
+- The calls from Python, and how a row or a failure prints.
 
 A width, a room or a total that's outside its type's range is caught at run time, where you build it.
