@@ -38,6 +38,13 @@ test "with too little room, the row overflows by the same amount on every page" 
   expect row.items.any(item => item.label == :current(page))
 }
 
+test "a row stays inside a room that holds the list's widest page" {
+  // That's page 444, at 44 wide. Page 4444 would be wider than 1000, but it isn't in the list.
+  narrow_zero = Widths { ..pixels, digits: [8, 5, 8, 8, 10, 8, 8, 7, 9, 8] }
+  pager = Pager { total: :exactly(1000), widths: narrow_zero, room: 60 + 4 + 44 + 4 + 40 }
+  expect pager.layout(each(1, 444, 1000)).width == pager.room
+}
+
 test "a short list takes only the width that it needs" {
   row = in_columns(:exactly(3), 80).layout(each(1..=3))
   expect row.width == "< 1 [2] 3 >".size and row.items[0].x == 2
