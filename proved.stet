@@ -98,13 +98,11 @@ pub proof fn everything_fits(pager: Pager, current: Page) {
 }
 
 // The rule above would hold of any row if `least_room` could be larger than it has to be.
-pub proof fn least_room_holds_just_the_buttons_and_one_page(widths: Widths, last: Page) {
-  claim least_room(widths, last)
-    == widths.previous
-      + widths.next
-      + 2 * widths.spacing
-      + widths.widest_link(last)
-      + widths.current_extra
+pub proof fn least_room_is_what_the_widest_page_needs(widths: Widths, last: Page) {
+  spec room = least_room(widths, last)
+
+  claim every page in 1..=last { room_for_one_page(page, widths) <= room }
+  claim any page in 1..=last { room_for_one_page(page, widths) == room }
 }
 
 // A short list shows every page and shrinks to them. Any other row takes all of its room.
@@ -315,6 +313,11 @@ pub spec fn last_known(total: Total, current: Page) -> Page {
     :exactly(pages) | :at_least(pages) => max(pages, current)
     :unknown => current
   }
+}
+
+// The width of a row such as `< [57] >`.
+pub spec fn room_for_one_page(page: Page, widths: Widths) -> Int {
+  widths.previous + widths.next + 2 * widths.spacing + widths.link(page) + widths.current_extra
 }
 
 // A row's width without its spare room.
