@@ -74,7 +74,7 @@ pub spec fn room_for_ends(place: Place, widths: Widths) -> Int {
 
 // Enough room for so many neighbors and jumps on each side. A jump may add a marker.
 spec fn room_for_pairs(neighbors: Int, jumps: Int, place: Place, widths: Widths) -> Int {
-  link = widths.widest_link(place.furthest) + widths.spacing
+  link = widths.widest_of_all_links(place.furthest) + widths.spacing
   2 * neighbors * link + 2 * jumps * (link + widths.gap + widths.spacing)
 }
 

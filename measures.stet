@@ -1,5 +1,7 @@
 // Page numbers, and how wide their links are.
 
+part proofs/measures
+
 // This is 2^53 - 1, above which a page number wouldn't survive a trip through JSON or JavaScript.
 pub const max_page = 9_007_199_254_740_991
 pub const max_digits = 16
@@ -53,53 +55,92 @@ pub const terminal_widths = Widths {
 
 // Returns the width of the link to a page.
 pub fn Widths.link(self, page: Page) -> Int {
-  claim result == @link_around(@digits_width(page), digit_count(page))
+  spec separators = (digit_count(page) - 1) / 3 * @thousands_separator
+
+  claim result == max(@digits_width(page) + separators + @padding, @min_link)
   claim 1 <= result <= max_link
 
-  proof digits_are_limited(page)
-  var width = @padding, rest: Size = page, count = 0
+  max(@prefix_width(page, 0) + @padding, @min_link)
+}
+
+// Returns the width of the widest link to a page up to `last`.
+pub fn Widths.widest_link(self, last: Page) -> Int {
+  claim result == @widest_of_all_links(last)
+  claim any page in 1..=last { @link(page) == result }
+  claim 1 <= result <= max_link
+
+  @link(@widest_page(last))
+}
+
+// Builds the page from its first digit to its last, since there may be too many pages to try.
+fn Widths.widest_page(self, last: Page) -> Page {
+  claim result <= last
+  claim every page in 1..=last { @link(page) <= @link(result) }
+
+  var widest: Prefix = 0
+  for digits_left in reverse 0..max_digits {
+    invariant @is_widest_below(widest, (last + 1) / 10.power(digits_left), digits_left)
+
+    limit = (last + 1) / 10.pow(digits_left)
+    proof dividing_drops_digits(last + 1, digits_left)
+    if limit == 0 { continue }
+
+    // A number is below the limit either by its earlier digits, or else by this one.
+    earlier = @append_widest_digit(widest, limit)
+    latest = @append_widest_digit((limit - 1) / 10, limit)
+    proof one_of_two_is_widest(self, widest, earlier, latest, limit, digits_left)
+    is_wider = @prefix_width(latest, digits_left) > @prefix_width(earlier, digits_left)
+    widest = if is_wider { latest } else { earlier }
+  }
+
+  widest
+}
+
+// The first digits of a number, or 0 for none of them.
+type Prefix = Int where 0 <= it <= max_page + 1
+
+// Adds the widest digit that leaves the number below `limit`. A leading zero has no width.
+fn Widths.append_widest_digit(self, prefix: Prefix, limit: Prefix) -> Prefix {
+  proved require 10 * prefix < limit
+  claim @has_widest_ending(result, prefix, limit)
+
+  var widest = 10 * prefix
+  for number in widest + 1..min(widest + 10, limit) {
+    invariant @has_widest_ending(widest, prefix, number)
+
+    if widest == 0 or @digits[number % 10] > @digits[widest % 10] { widest = number }
+  }
+
+  widest
+}
+
+// Returns the width of a number's first digits, and of all the separators in the whole number.
+fn Widths.prefix_width(self, prefix: Prefix, digits_left: Size) -> Int {
+  proved require digit_count(prefix) + digits_left <= max_digits
+  claim result == @width_with_separators(prefix, digits_left)
+  claim digit_count(prefix) <= result <= max_link - max_width
+
+  var width = 0, rest = prefix, count = digits_left
   while rest > 0 {
     // The digits that are done and those that are left make up the whole number.
-    invariant count + digit_count(rest) == digit_count(page)
+    invariant count + digit_count(rest) == digits_left + digit_count(prefix)
 
     // Their widths add up in the same way.
-    invariant width + @digits_width(rest) == @padding + @digits_width(page)
+    invariant width + @digits_width(rest) == @digits_width(prefix)
 
     width += @digits[rest % 10]
     rest /= 10
     count += 1
   }
 
-  max(width + (count - 1) / 3 * @thousands_separator, @min_link)
+  width + (count - 1) / 3 * @thousands_separator
 }
 
-// Returns a width that's enough for the link to any page up to `last`. It allows for the widest
-// digit in every place, so it's exact when all the digits are equally wide.
-pub fn Widths.widest_link(self, last: Page) -> Int {
-  claim result == @link_around(digit_count(last) * @widest_digit(), digit_count(last))
-  claim 1 <= result <= max_link
-  claim every page: Page {
-    if page <= last { @link(page) <= result }
-  }
+pub spec fn Widths.widest_of_all_links(self, last: Page) -> Int {
+  claim every page in 1..=last { @link(page) <= result }
+  claim any page in 1..=last { @link(page) == result }
 
-  var widest = @digits[0]
-  for width in @digits { widest = max(widest, width) }
-  uniform = Widths { ..self, digits: [widest; 10] }
-  prove every page: Page {
-    if page <= last { @link(page) <= uniform.link(last) }
-  } by {
-    if page <= last { digits_are_no_wider(self, uniform, page, last) }
-  }
-
-  proof equal_digits_add_up(uniform, widest, last)
-  uniform.link(last)
-}
-
-spec fn Widths.widest_digit(self) -> Int { @digits.max() else 0 }
-
-spec fn Widths.link_around(self, digits_width: Int, digit_count: Int) -> Int {
-  separators = (digit_count - 1) / 3
-  max(digits_width + separators * @thousands_separator + @padding, @min_link)
+  if last == 1 { @link(1) } else { max(@widest_of_all_links(last - 1), @link(last)) }
 }
 
 spec fn Widths.digits_width(self, number: Int) -> Int {
@@ -112,25 +153,4 @@ spec fn digit_count(number: Int) -> Int {
   claim result >= 0
 
   if number <= 0 { 0 } else { digit_count(number / 10) + 1 }
-}
-
-proof fn digits_are_limited(page: Page) { claim 1 <= digit_count(page) <= max_digits }
-
-proof fn digits_are_no_wider(narrow: Widths, wide: Widths, low: Size, high: Size) {
-  require low <= high,
-    every a in narrow.digits {
-      every b in wide.digits { a <= b }
-    }
-
-  claim narrow.digits_width(low) <= wide.digits_width(high)
-    and digit_count(low) <= digit_count(high)
-
-  if low > 0 { digits_are_no_wider(narrow, wide, low / 10, high / 10) }
-}
-
-proof fn equal_digits_add_up(widths: Widths, width: Int, number: Size) {
-  require every digit in widths.digits { digit == width }
-  claim widths.digits_width(number) == digit_count(number) * width
-
-  if number > 0 { equal_digits_add_up(widths, width, number / 10) }
 }

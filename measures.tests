@@ -15,7 +15,19 @@ test "separators go where a formatter puts them" (page: Page) {
   expect Widths { ..terminal_widths, thousands_separator: 1 }.link(page) == page.with_commas().size
 }
 
-test "the widest link has the widest digit in every place" {
-  expect proportional.widest_link(999) == proportional.link(444)
-  expect proportional.widest_link(1000) == proportional.link(4444)
+test "the widest link is to a page that's in the list" {
+  expect proportional.widest_link(399) == proportional.link(344)
+  expect proportional.widest_link(1000) == proportional.link(1000)
+  expect proportional.widest_link(max_page) == proportional.link(4_444_444_444_444_444)
+}
+
+type Small = Int where 1 <= it <= 9
+
+test "the widest link is the one that trying every page finds" (digits: [Small; 10], comma: Small) {
+  var widths = Widths { ..terminal_widths, thousands_separator: comma - 1 }, widest = 0
+  for digit, width in digits { widths.digits[digit] = width }
+  for last in 1..=11_000 {
+    widest = max(widest, widths.link(last))
+    expect widths.widest_link(last) == widest
+  }
 }

@@ -8,8 +8,8 @@ must not panic
 must terminate
 
 import ./choice {
-  all_labels, all_labels_take_their_room, choose_labels, has_all_that_fit, keeps_priorities,
-  room_for_all, room_for_links, room_with_markers,
+  all_labels, all_labels_keep_priorities, all_labels_take_their_room, choose_labels,
+  has_all_that_fit, keeps_priorities, room_for_all, room_for_links, room_with_markers,
 }
 import ./label
 import ./measures
@@ -60,8 +60,8 @@ export fn Pager.layout(self, current: Int) -> Row fails NoSuchPage {
   @row_at(@total.checked_page(current))
 }
 
-// Returns the room for both buttons and the widest current page, with as many digits as `last`.
-// With at least this much, no row of a list that ends at `last` overflows.
+// Returns the room for both buttons and the widest current page, in a list that ends at `last`.
+// With at least this much, none of its rows overflows.
 export fn least_room(widths: Widths, last: Page) -> Int {
   current = widths.widest_link(last) + widths.current_extra
   widths.previous + widths.spacing + current + widths.spacing + widths.next
@@ -101,6 +101,7 @@ fn Pager.row_at(self, current: Page) -> Row {
   if not place.may_continue and room_for_all(place.furthest, @widths, room) is some(needed) {
     // A short list gives back what it doesn't need, so that its buttons stay beside its links.
     proof all_labels_take_their_room(place, @widths)  // This saves a long search.
+    proof all_labels_keep_priorities(place, @widths, row.room_for_labels(@widths, @room))
     row.arrange(all_labels(place), place, @widths, width - (room - needed))
   } else {
     row.arrange(choose_labels(place, @widths, room), place, @widths, width)

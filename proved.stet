@@ -1,8 +1,8 @@
 // The package's rules, stated about the rows that a caller gets. This file is only here for its
 // proofs. `layout` itself claims that it returns a row for every page of the list.
 
-import ./choice { is_next_neighbor, room_for_ends, room_for_links }
-import ./jumps { is_jump, is_nearest_multiple, nearest_multiple_is_a_jump, strides }
+import ./choice { each_stride_gets_its_turn, is_next_neighbor, room_for_ends, room_for_links }
+import ./jumps { is_jump, is_nearest_multiple, strides }
 import ./label { Label, is_shown, is_shown_if_it_fits, room_used, unbroken_labels_increase }
 import ./pagelinks { Page, Pager, Row, Total, Widths, least_room }
 import ./row { room_for_labels }
@@ -99,10 +99,10 @@ pub proof fn everything_fits(pager: Pager, current: Page) {
 
 // The rule above would hold of any row if `least_room` could be larger than it has to be.
 pub proof fn least_room_is_what_the_widest_page_needs(widths: Widths, last: Page) {
-  spec room = least_room(widths, last)
-
-  claim every page in 1..=last { room_for_one_page(page, widths) <= room }
-  claim any page in 1..=last { room_for_one_page(page, widths) == room }
+  claim if least_room(widths, last) returns room {
+    (every page in 1..=last { room_for_one_page(page, widths) <= room })
+      and any page in 1..=last { room_for_one_page(page, widths) == room }
+  }
 }
 
 // A short list shows every page and shrinks to them. Any other row takes all of its room.
@@ -210,7 +210,7 @@ pub proof fn ends_come_first(pager: Pager, current: Page) {
 // With room for two more links, the pages on each side of the current one are shown.
 pub proof fn nearest_neighbors_come_next(pager: Pager, current: Page, page: Page) {
   spec last = last_known(pager.total, current)
-  spec link = pager.widths.widest_link(last) + pager.widths.spacing
+  spec link = pager.widths.widest_of_all_links(last) + pager.widths.spacing
 
   require room_after_ends(pager, current) >= 2 * link
   require page <= last, (page - current).abs() == 1
@@ -222,7 +222,7 @@ pub proof fn nearest_neighbors_come_next(pager: Pager, current: Page, page: Page
 // - The order of `strides` is only tested.
 pub proof fn jumps_and_neighbors_take_turns(pager: Pager, current: Page, rank: Size, page: Page) {
   spec last = last_known(pager.total, current)
-  spec link = pager.widths.widest_link(last) + pager.widths.spacing
+  spec link = pager.widths.widest_of_all_links(last) + pager.widths.spacing
   spec marker = pager.widths.gap + pager.widths.spacing
   spec neighbors = rank / 3 + 1
 
@@ -237,10 +237,10 @@ pub proof fn jumps_and_neighbors_take_turns(pager: Pager, current: Page, rank: S
     }
   }
 
-  if strides(last) returns ranked
-      and rank < ranked.size
-      and is_nearest_multiple(page, ranked[rank], current) {
-    nearest_multiple_is_a_jump(page, ranked[rank], current)
+  if pager.layout(current) returns row {
+    place = Place { current, furthest: last, may_continue: pager.total is not :exactly(_) }
+    room = room_for_labels(pager.widths, pager.room)
+    each_stride_gets_its_turn(row.labels(), place, pager.widths, room, rank, page)
   }
 }
 

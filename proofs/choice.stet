@@ -63,6 +63,36 @@ proof fn no_jump_fits(ranked: [Stride], strip: Strip) {
   }
 }
 
+pub proof fn each_stride_gets_its_turn(
+  labels: [Label],
+  place: Place,
+  widths: Widths,
+  room: Int,
+  rank: Size,
+  page: Page,
+) {
+  require keeps_priorities(labels, place, widths, room), page <= place.furthest
+  require room_for_ends(place, widths) + room_for_pairs(rank / 3 + 1, rank + 1, place, widths)
+    <= room
+
+  claim if strides(place.furthest) returns ranked and rank < ranked.size {
+    if (page - place.current).abs() <= rank / 3 + 1
+        or is_nearest_multiple(page, ranked[rank], place.current) {
+      is_shown(labels, page)
+    }
+  }
+
+  if strides(place.furthest) returns ranked
+      and rank < ranked.size
+      and is_nearest_multiple(page, ranked[rank], place.current) {
+    nearest_multiple_is_a_jump(page, ranked[rank], place.current)
+  }
+}
+
+pub proof fn all_labels_keep_priorities(place: Place, widths: Widths, room: Int) {
+  claim if all_labels(place) returns labels { keeps_priorities(labels, place, widths, room) }
+}
+
 pub proof fn all_labels_take_their_room(place: Place, widths: Widths) {
   claim if all_labels(place) returns labels {
     room_used(labels, widths) == widths.current_extra + room_for_links(place.furthest, widths)
