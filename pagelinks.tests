@@ -66,6 +66,11 @@ test "an empty list has one page" {
   expect in_columns(:exactly(0), 40).layout(2) fails NoSuchPage { number: 2 }
 }
 
+test "an empty list needs the room for its one page" {
+  pages = each(0, 1)
+  expect least_room(terminal_widths, pages) == "< [1] >".size
+}
+
 test "with an unknown total, only the next button goes past the known pages" {
   row = in_columns(each(Total.unknown, Total.at_least(2)), 40).layout(4)
   expect "{row}" == "< 1 2 3 [4] … >" and row.next.target == 5
