@@ -4,7 +4,7 @@
 import ./choice { each_stride_gets_its_turn, is_next_neighbor, room_for_ends, room_for_links }
 import ./jumps { is_jump, is_nearest_multiple, strides }
 import ./label { Label, is_shown, is_shown_if_it_fits, room_used, unbroken_labels_increase }
-import ./pagelinks { Page, Pager, Row, Total, Widths, least_room }
+import ./pagelinks { Page, PageCount, Pager, Row, Total, Widths, least_room }
 import ./row { room_for_labels }
 import ./strip { Place }
 
@@ -98,8 +98,10 @@ pub proof fn everything_fits(pager: Pager, current: Page) {
 }
 
 // The rule above would hold of any row if `least_room` could be larger than it has to be.
-pub proof fn least_room_is_what_the_widest_page_needs(widths: Widths, last: Page) {
-  claim if least_room(widths, last) returns room {
+pub proof fn least_room_is_what_the_widest_page_needs(widths: Widths, pages: PageCount) {
+  spec last = last_known(:exactly(pages), 1)
+
+  claim if least_room(widths, pages) returns room {
     (every page in 1..=last { room_for_one_page(page, widths) <= room })
       and any page in 1..=last { room_for_one_page(page, widths) == room }
   }
