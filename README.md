@@ -40,7 +40,7 @@ demo/main.stet draws rows in a terminal. For Python, build a wheel with `stet bu
 |-|-|
 | `pager.layout(current)` | The row: a `previous` button, the `items`, a `next` button and its `width`. A button with no `target` keeps its place. A gap says which pages it hides. |
 | `pager.clicks(from, to)` | The fewest clicks on those rows' links and buttons from one page to the other. The way back may differ. |
-| `least_room(widths, last)` | The room for both buttons and the widest current page, in a list that ends at `last`. |
+| `least_room(widths, last)` | The room for both buttons and the widest current page, in a list of `last` pages. |
 
 Pages run from 1 to 2^53 - 1. `layout` and `clicks` take any number, and fail with `NoSuchPage` if it's outside the list.
 

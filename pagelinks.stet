@@ -60,10 +60,12 @@ export fn Pager.layout(self, current: Int) -> Row fails NoSuchPage {
   @row_at(@total.checked_page(current))
 }
 
-// Returns the room for both buttons and the widest current page, in a list that ends at `last`.
+// Returns the room for both buttons and the widest current page, in a list of `last` pages.
 // With at least this much, none of its rows overflows.
-export fn least_room(widths: Widths, last: Page) -> Int {
-  current = widths.widest_link(last) + widths.current_extra
+export fn least_room(widths: Widths, last: PageCount) -> Int {
+  claim never panics
+
+  current = widths.widest_link(Total.exactly(last).known_pages()) + widths.current_extra
   widths.previous + widths.spacing + current + widths.spacing + widths.next
 }
 
