@@ -88,3 +88,14 @@ test "room that the last page frees goes to page 1, and not to a neighbor or to 
 test "room that a single page frees goes to a neighbor that was refused" {
   expect "{with_three_dots(12, 28).layout(1)}" == "< [1] 2 3 4 5 … 10 11 12 >"
 }
+
+test "an end or a neighbor isn't refused for a marker that the row wouldn't need" {
+  expect "{with_three_dots(99, 19).layout(3)}" == "< 1 2 [3] … 99 >"
+  expect "{with_three_dots(99, 20).layout(97)}" == "< 1 … [97] 98 99 >"
+  expect "{with_three_dots(99, 23).layout(4)}" == "< 1 2 3 [4] 5 … 99 >"
+}
+
+test "the current page doesn't stand alone where links would fit in place of a marker" {
+  pager = Pager { total: :exactly(99), widths: Widths { ..terminal_widths, gap: 5 }, room: 17 }
+  expect "{pager.layout(3)}" == "< 1 2 [3] … >"
+}
