@@ -63,6 +63,20 @@ pub proof fn no_marker_hides_one_page_that_would_fit(pager: Pager, current: Page
   }
 }
 
+// A marker that saved no room would hide pages for nothing, and might crowd out other links.
+pub proof fn every_marker_saves_room(pager: Pager, current: Page) {
+  spec widths = pager.widths
+
+  claim if pager.layout(current) returns row {
+    every item in row.items {
+      if item.label is :gap(first, some(last)) {
+        item.width + widths.spacing
+          < room_for_links(last, widths) - room_for_links(first - 1, widths)
+      }
+    }
+  }
+}
+
 pub proof fn buttons_never_move(pager: Pager, one: Page, other: Page) {
   require pager.total is :exactly(_)
 

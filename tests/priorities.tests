@@ -1,0 +1,123 @@
+// Compares whole rows with a slow model, which takes each page in the order that NOTES.md gives,
+// and keeps it if there's any way to fit it beside those that are kept already.
+
+import pagelinks { Pager, Total, Widths, least_room, terminal_widths }
+
+data Sketch { words: List<Text> = [], width: Int = 0 }
+
+fn Sketch.add(edit self, word: Str, width: Int) {
+  @words.push(word)
+  @width += width
+}
+
+// The narrowest row that shows these pages. Each stretch between them is a marker, or all links.
+fn narrowest_row(pager: Pager, current: Int, pages: Set<Int>) -> Sketch {
+  widths = pager.widths
+  marker = widths.gap + widths.spacing
+  var row = Sketch { width: widths.current_extra }, first = 1
+  row.add("<", widths.previous + widths.spacing)
+  for page in pages.keys().sorted() {
+    row.add_stretch(first, page - 1, widths)
+    row.add(if page == current { "[{page}]" } else { "{page}" }, widths.link(page) + widths.spacing)
+    first = page + 1
+  }
+
+  if pager.total is :exactly(last) {
+    row.add_stretch(first, last, widths)
+  } else {
+    row.add("…", marker)
+  }
+
+  row.add(">", widths.next)
+  row
+}
+
+fn Sketch.add_stretch(edit self, first: Int, last: Int, widths: Widths) {
+  marker = widths.gap + widths.spacing
+  var links = 0
+  for page in first..=last {
+    links += widths.link(page) + widths.spacing
+    if links > marker { return @add("…", marker) }
+  }
+
+  for page in first..=last { @add("{page}", widths.link(page) + widths.spacing) }
+}
+
+data Model { pager: Pager, current: Int, last: Int, pages: Set<Int> }
+
+fn Model.keep(edit self, page: Int) -> ignorable Bool {
+  if page < 1 or page > @last { return false }
+  pages = @pages.union(Set.of([page]))
+  fits = narrowest_row(@pager, @current, pages).width <= @pager.room
+  if fits { @pages = pages }
+  fits
+}
+
+// A neighbor is only wanted if the one before it was kept.
+fn Model.keep_neighbors(edit self, reach: Int) {
+  var goes_forward = true, goes_back = true
+  for distance in 1..=reach {
+    if goes_forward { goes_forward = @keep(@current + distance) }
+    if goes_back { goes_back = @keep(@current - distance) }
+  }
+}
+
+fn modeled_row(pager: Pager, current: Int, last: Int, strides: [Int]) -> Text {
+  var model = Model { pager, current, last, pages: Set() }
+  if not model.keep(current) { return "< [{current}] >" }
+  model.keep(1)
+  model.keep(last)
+  for rank, stride in strides {
+    if rank % 3 == 0 { model.keep_neighbors(rank / 3 + 1) }
+    model.keep((current + 2).round_up(stride))
+    model.keep((current - 1).round_up(stride) - stride)
+  }
+
+  model.keep_neighbors(last)
+
+  // Single pages between two that are kept come last.
+  for page in model.pages.keys().sorted() {
+    if model.pages.has(page + 2) { model.keep(page + 1) }
+  }
+
+  narrowest_row(pager, current, model.pages).words.join(" ")
+}
+
+test "the room goes to pages in their order, however wide the marker is" {
+  widths = Widths { ..terminal_widths, gap: each(0, 1, 3, 7) }
+  total = each(Total.exactly(23), Total.at_least(23))
+  for room in 8..=66 {
+    pager = Pager { total, widths, room }
+    for current in 1..=23 {
+      expect "{pager.layout(current)}" == modeled_row(pager, current, 23, [10, 5, 20])
+    }
+  }
+}
+
+const lists: List<(Int, List<Int>)> = [
+  (3, []),
+  (9, [5]),
+  (102, [10, 100, 5, 50, 20]),
+  (5000, [100, 10, 1000, 50, 5, 500, 200, 20, 2000]),
+]
+
+type Small = Int where 1 <= it <= 6
+
+test "the room goes to pages in their order with uneven widths" (
+  digits: [Small; 10],
+  gap: Small,
+  spacing: Small,
+  offset: u16,
+) {
+  var widths = Widths { ..terminal_widths, gap: gap * gap, spacing: spacing - 1 }
+  for digit, width in digits { widths.digits[digit] = width }
+  for (last, strides) in lists {
+    current = offset % last + 1
+    for total in [Total.exactly(last), Total.at_least(last)] {
+      for step in 0..25 {
+        pager = Pager { total, widths, room: least_room(widths, last) + step * step }
+        expect "{pager.layout(current)}" == modeled_row(pager, current, last, strides)
+      }
+    }
+  }
+}
