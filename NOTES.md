@@ -8,7 +8,7 @@
 ## Rules that always hold
 1. I can always see which page I'm on, and only that page is marked as current.
 2. Page numbers strictly increase along the row.
-3. A gap marker never hides a single page whose link would fit in the row instead.
+3. A gap marker never hides a single page whose link would fit in the row instead, or several whose links would take no more room than it does.
 4. With a known total and a fixed width, the previous and next buttons never move.
 5. Nothing overlaps, and the row stays inside my room unless that's below the least room.
 6. No link leads to a page that isn't known to exist, and pages that are skipped between two links are always marked.
@@ -22,6 +22,6 @@
 - A jump leads to the nearest multiple of its stride that's at least two pages away.
 - Strides are tried in three groups: powers of ten, then 5, 50, 500 and so on, and then 20, 200 and so on. Each group starts with its middle stride for the list's length.
 - Each side is offered one more neighbor for every three jumps, and neighbors get the room that's left at the end.
-- A link that doesn't fit is skipped, and a later one that's narrower may still be shown. If a link frees room by replacing a wider marker, those that were skipped are tried again.
+- A link that doesn't fit is skipped, and a later one that's narrower may still be shown.
 - If the spare room is odd, the extra unit goes on the right.
 - `clicks` needs a row for each page that's fewer clicks away than its goal. If no link beats the buttons, it doesn't need the furthest of those, so adjacent pages need no rows. For a page that isn't known to exist, the goal is the last one that is.

@@ -59,13 +59,14 @@ These hold for every total, page, room and set of widths (proved.stet):
 - The current page is shown, and no other page is marked as current.
 - Page numbers strictly increase along the row.
 - A marker hides a single page only if that page's link is wider, and swapping them would overflow the room.
+- A marker takes less room than links to its pages would, unless it runs to an end that's unknown.
 - With an exact total and the same widths and room, both buttons have the same place and size on every page.
 - Nothing overlaps, and the row fits any room that's at least the `least_room` of the last known page.
 - Links lead only to pages that are known to exist. The buttons move by one page, and lack a target only at the list's ends.
 - Every page is shown or under a marker, unless the current page stands alone for want of room for two markers.
 - The row takes all of its room, unless an exact total's pages all fit, when it shows them all and shrinks to them. The items are centered between the buttons, and `least_room` is just what the table above says.
 - Among the pages that are known to exist, no marker hides an end, a jump or the nearest hidden page on either side, if that page's link would fit in the row too. A jump is the nearest multiple of 5, 10, 20, 50, 100 and so on that's at least two pages away, on each side.
-- If the room would hold a row like `< 1 … [2347] … 5000 >`, page 1 and the last known page are both shown. With room for two more links, so are the current page's two neighbors.
+- If the room would hold a row like `< 1 … [2347] … 5000 >` or `< 1 2 [3] … 5000 >`, page 1 and the last known page are both shown. With room for two more links, so are the current page's two neighbors.
 - After that, each size of jump in turn is shown on both sides, with two more neighbors for every three sizes, as far as the room is sure to hold them. Here and for the first neighbors, every link is counted at the widest, and every jump with a marker of its own.
 
 These hold for every call of `clicks` (clicks.stet):
@@ -79,7 +80,7 @@ It's also proved that `layout` refuses only the pages outside the list, and that
 
 - The order in which the sizes of jump take their turns.
 - Which link wins when there's room for only one of a pair, or for more than the rules above are sure of.
-- That a long list's row has no links but ends, neighbors, jumps and single pages between them.
+- That a long list's row has no links but ends, neighbors, jumps, single pages between them and pages that take no more room than a marker.
 - That the jumps keep a list of 5,000 pages a few clicks apart.
 - The calls from Python, and how a row or a failure prints.
 

@@ -7,11 +7,14 @@ import ./jumps {
   nearest_multiple_is_a_jump, strides,
 }
 import ./label {
-  Label, has_no_needless_gap, is_shown, is_shown_if_it_fits, is_unbroken, room_used,
-  shown_page_is_not_hidden, shows_current, stops_at,
+  Label, has_no_needless_gap, is_shown, is_shown_if_it_fits, is_unbroken, markers_save_room,
+  room_to_cover, room_used, shows_current, stops_at,
 }
-import ./measures { Page, Widths, max_page }
-import ./strip { Place, Strip, covers_list }
+import ./measures { Page, Widths, max_page, room_for_links }
+import ./strip {
+  Place, Strip, covers_list, done_pages_are_shown_if_they_fit, hidden_page_has_a_marker,
+  room_to_start, splitting_saves_nothing,
+}
 
 // Each side is offered one more neighbor, and then this many jumps, until the jumps run out.
 const jumps_per_neighbor = 3
@@ -20,62 +23,61 @@ const jumps_per_neighbor = 3
 pub fn choose_labels(place: Place, widths: Widths, room: Size) -> List<Label> {
   claim shows_current(result, place.current)
   claim is_unbroken(result) and stops_at(result, place.furthest)
-  claim covers_list(result, place)
-    or (result.size == 1 and room < room_with_markers(place.current, widths))
+  claim covers_list(result, place) or (result.size == 1 and room < room_to_start(place, widths))
+  claim markers_save_room(result, widths)
   claim has_no_needless_gap(result, widths, room) and has_all_that_fit(result, place, widths, room)
-  claim is_middle_of_three(place) or keeps_priorities(result, place, widths, room)
+  claim keeps_priorities(result, place, widths, room)
   claim if Label.current(place.current).advance(widths) <= room {
     room_used(result, widths) <= room
   }
 
-  var strip = Strip(place, widths, room)
+  proof ends_take_more_than_the_start(place, widths)
+  var strip = Strip(place, widths, room) else return [:current(place.current)]
   fill(edit strip)
-  if strip.used <= room { strip.labels } else { [:current(place.current)] }
+  strip.labels
 }
 
-// Offers every link again until none is taken. A link that's narrower than the marker that it
-// replaces frees room, which may be enough for one that was refused.
 fn fill(edit strip: Strip) {
+  proved require strip.is_bare()
   claim strip.grew_from(old strip)
   claim has_no_needless_gap(strip.labels, strip.widths, strip.room)
   claim has_all_that_fit(strip.labels, strip.place, strip.widths, strip.room)
-  claim if (old strip).is_bare() { has_first_choices(strip) }
+  claim keeps_priorities(strip.labels, strip.place, strip.widths, strip.room)
 
   ranked = strides(strip.place.furthest)
   var neighbors = Neighbors { first: strip.place.current, last: strip.place.current }
-  loop {
-    invariant if (old strip).is_bare() { identical(strip, old strip) or has_first_choices(strip) }
 
-    decreases max_page - strip.link_count()
-
-    links = strip.link_count()
-
-    // The ends come first, since the buttons already lead to the nearest neighbors.
-    offer_ends(edit strip)
-    offer_links(edit strip, edit neighbors, ranked)
-    strip.fill_single_gaps()
-    if strip.link_count() == links { break }
-  }
+  // The ends come first, since the buttons already lead to the nearest neighbors.
+  offer_ends(edit strip)
+  offer_links(edit strip, edit neighbors, ranked)
+  strip.fill_single_gaps()
 
   proof no_neighbor_fits(neighbors, strip)
   proof no_jump_fits(ranked, strip)
+  proof done_pages_are_shown_if_they_fit(strip)
 }
 
 fn offer_ends(edit strip: Strip) {
   spec needed = room_for_ends(old strip.place, old strip.widths)
 
+  proved require strip.is_bare()
   claim strip.grew_from(old strip)
-  claim if strip.link_count() == (old strip).link_count() {
-    strip.is_done_with(1) and strip.is_done_with(strip.place.furthest)
-  }
-
-  claim if (old strip).is_bare() and needed <= strip.room and not is_middle_of_three(strip.place) {
+  claim strip.is_done_with(1) and strip.is_done_with(strip.place.furthest)
+  claim if needed <= strip.room {
     strip.shows(1) and strip.shows(strip.place.furthest) and strip.used <= needed
   }
 
+  proof ends_take_more_than_the_start(strip.place, strip.widths)
+  proof hidden_page_has_a_marker(strip, 1)
   strip.offer(1)
+  proof hidden_page_has_a_marker(strip, strip.place.furthest)
+  prove every label in strip.labels {
+    if label.hides(strip.place.furthest) {
+      label is :gap(first, last) and first == strip.place.current + 1 and last == strip.place.last()
+    }
+  }
+
   strip.offer(strip.place.furthest)
-  strip.offer(1)  // The last page may have freed room, by replacing a wider marker.
 }
 
 // Offers neighbors and jumps, in order of their use to the reader.
@@ -86,18 +88,12 @@ fn offer_links(edit strip: Strip, edit neighbors: Neighbors, ranked: [Stride]) {
 
   proved require neighbors.are_shown(strip)
   claim strip.grew_from(old strip) and neighbors.are_shown(strip)
-  claim if strip.link_count() == (old strip).link_count() {
-    neighbors.is_stuck(strip) and every stride in ranked { is_done_with_jumps(strip, stride) }
-  }
-
+  claim neighbors.is_stuck(strip) and every stride in ranked { is_done_with_jumps(strip, stride) }
   claim shares_room(strip.labels, place, widths, spare, ranked)
 
   for rank, stride in ranked {
     invariant strip.grew_from(old strip) and neighbors.are_shown(strip)
-    invariant if strip.link_count() == (old strip).link_count() {
-      every i in 0..rank { is_done_with_jumps(old strip, ranked[i]) }
-    }
-
+    invariant every i in 0..rank { is_done_with_jumps(strip, ranked[i]) }
     invariant strip.used - old strip.used <= room_for_pairs((rank + 2) / 3, rank, place, widths)
     invariant if room_for_pairs((rank + 2) / 3, rank, place, widths) <= spare {
       neighbors.reach((rank + 2) / 3, place)
@@ -126,7 +122,7 @@ fn offer_jumps(edit strip: Strip, stride: Stride) {
   spec needed = old strip.used + room_for_pairs(0, 1, old strip.place, old strip.widths)
 
   claim strip.grew_from(old strip) and strip.used <= needed
-  claim if strip.link_count() == (old strip).link_count() { is_done_with_jumps(strip, stride) }
+  claim is_done_with_jumps(strip, stride)
   claim if needed <= strip.room { shows_jumps(strip.labels, strip.place, stride) }
 
   strip.offer(jump_forward(strip.place.current, stride))
@@ -157,21 +153,13 @@ fn Neighbors.widen(edit self, edit strip: Strip) -> ignorable Bool {
 
 // Returns the room that it takes to show every page up to `last`, or none if that's above `room`.
 pub fn room_for_all(last: Page, widths: Widths, room: Size) -> Size? {
-  claim (result is none) == (widths.current_extra + room_for_links(last, widths) > room)
+  claim (result is none) == (widths.current_extra + room_for_links(1, last, widths) > room)
   claim if result is some(needed) {
-    needed == widths.current_extra + room_for_links(last, widths)
+    needed == widths.current_extra + room_for_links(1, last, widths)
   }
 
-  var needed: Int = widths.current_extra
-  for page in 1..last + 1 {
-    invariant needed == widths.current_extra + room_for_links(page - 1, widths)
-    invariant page == 1 or needed <= room
-
-    needed += widths.link(page) + widths.spacing
-    if needed > room { return none }
-  }
-
-  needed
+  links = try widths.room_for_run(1, last, try Size.of(room - widths.current_extra))
+  links + widths.current_extra
 }
 
 // Returns a label for every page that's known to exist.

@@ -59,16 +59,19 @@ spec fn shows_jumps(labels: [Label], place: Place, stride: Stride) -> Bool {
   (forward > place.furthest or is_shown(labels, forward)) and (back < 1 or is_shown(labels, back))
 }
 
-// The room for `1 … [57] … 99`, without the labels that would stand for no page, and with another
-// marker if the list may continue.
+// The least room for a row such as `1 … [57] … 99`, with another marker if the list may continue.
 pub spec fn room_for_ends(place: Place, widths: Widths) -> Int {
-  marker = widths.gap + widths.spacing
-  var room = Label.current(place.current).advance(widths)
-  if place.current > 1 { room += widths.link(1) + widths.spacing }
-  if place.current > 2 { room += marker }
-  if place.current < place.furthest - 1 { room += marker }
-  if place.current < place.furthest { room += widths.link(place.furthest) + widths.spacing }
-  if place.may_continue { room += marker }
+  (current, furthest) = (place.current, place.furthest)
+  var room =
+    Label.current(current).advance(widths) + room_to_cover(furthest + 1, place.last(), widths)
+  if current > 1 {
+    room += Label.link(1).advance(widths) + room_to_cover(2, current - 1, widths)
+  }
+
+  if current < furthest {
+    room += room_to_cover(current + 1, furthest - 1, widths) + Label.link(furthest).advance(widths)
+  }
+
   room
 }
 
@@ -77,19 +80,3 @@ spec fn room_for_pairs(neighbors: Int, jumps: Int, place: Place, widths: Widths)
   link = widths.widest_of_all_links(place.furthest) + widths.spacing
   2 * neighbors * link + 2 * jumps * (link + widths.gap + widths.spacing)
 }
-
-// The room for the current page with a marker on each side.
-pub spec fn room_with_markers(current: Page, widths: Widths) -> Int {
-  Label.current(current).advance(widths) + 2 * (widths.gap + widths.spacing)
-}
-
-pub spec fn room_for_links(last: Int, widths: Widths) -> Int {
-  if Page.of(last) is some(page) {
-    room_for_links(last - 1, widths) + widths.link(page) + widths.spacing
-  } else {
-    0
-  }
-}
-
-// `1 [2] 3` may fit where no row with a marker does. `room_for_all` finds that row.
-spec fn is_middle_of_three(place: Place) -> Bool { place.current == 2 and place.last() == 3 }

@@ -1,6 +1,6 @@
 // The links and gap markers of a row, before they have positions.
 
-import ./measures { Page, Widths, max_page }
+import ./measures { Page, Widths, max_page, room_for_links }
 
 // What one item between the buttons stands for.
 pub type Label =
@@ -96,13 +96,36 @@ pub spec fn is_shown(labels: [Label], page: Int) -> Bool {
   any label in labels { label is not :gap(_, _) and label.first_page() == page }
 }
 
-// The room that it takes to link to a page that this marker hides. The marker goes, and each side
-// that has pages left gets one.
-pub spec fn Label.room_to_show(self, page: Page, widths: Widths) -> Int {
+// The least room for the pages from `first` to `last`: a marker's, or else that of all their links.
+pub spec fn room_to_cover(first: Int, last: Int?, widths: Widths) -> Int {
   marker = widths.gap + widths.spacing
-  before = if @first_page() < page { marker } else { 0 }
-  after = if page < @last_page() { marker } else { 0 }
-  before + widths.link(page) + widths.spacing + after - marker
+  if last is some(end) { min(marker, room_for_links(first, end, widths)) } else { marker }
+}
+
+// The same for the pages on both sides of one that's shown.
+pub spec fn room_beside(page: Page, first: Page, last: Page?, widths: Widths) -> Int {
+  room_to_cover(first, page - 1, widths) + room_to_cover(page + 1, last, widths)
+}
+
+// The extra room that it takes to link to a page that this marker hides.
+pub spec fn Label.room_to_show(self, page: Page, widths: Widths) -> Int {
+  :gap(first, last) = self else return 0
+  widths.link(page) + room_beside(page, first, last, widths) - widths.gap
+}
+
+// Each marker takes less room than links to its pages would.
+pub spec fn markers_save_room(labels: [Label], widths: Widths) -> Bool {
+  every label in labels {
+    if label is :gap(first, some(last)) {
+      widths.gap + widths.spacing < room_for_links(first, last, widths)
+    }
+  }
+}
+
+pub spec fn markers_are_apart(labels: [Label]) -> Bool {
+  every i in 1..labels.size {
+    labels[i - 1] is not :gap(_, _) or labels[i] is not :gap(_, _)
+  }
 }
 
 // If a marker hides this page, then a link to it would overflow the row.

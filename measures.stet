@@ -63,6 +63,25 @@ pub fn Widths.link(self, page: Page) -> Int {
   max(@prefix_width(page, 0) + @padding, @min_link)
 }
 
+// Returns the room for links to the pages from `first` to `last`, or none if that's above `limit`.
+pub fn Widths.room_for_run(self, first: Int, last: Int, limit: Size) -> Size? {
+  spec exact = room_for_links(first, last, self)
+
+  proved require 1 <= first <= last + 1 and last <= max_page
+  claim if result is some(needed) { needed == exact and needed <= limit } else { exact > limit }
+
+  var needed = 0
+  for page in first..last + 1 {
+    invariant needed == room_for_links(first, page - 1, self)
+    invariant needed <= limit
+
+    needed += @link(page) + @spacing
+    if needed > limit { return none }
+  }
+
+  needed
+}
+
 // Returns the width of the widest link to a page up to `last`.
 pub fn Widths.widest_link(self, last: Page) -> Int {
   claim result == @widest_of_all_links(last)
@@ -134,6 +153,17 @@ fn Widths.prefix_width(self, prefix: Prefix, digits_left: Size) -> Int {
   }
 
   width + (count - 1) / 3 * @thousands_separator
+}
+
+// The room for links to the pages from `first` to `last`, with a space after each.
+pub spec fn room_for_links(first: Int, last: Int, widths: Widths) -> Int {
+  claim result >= 0
+
+  if first <= last and Page.of(last) is some(page) {
+    room_for_links(first, last - 1, widths) + widths.link(page) + widths.spacing
+  } else {
+    0
+  }
 }
 
 pub spec fn Widths.widest_of_all_links(self, last: Page) -> Int {

@@ -9,12 +9,12 @@ must terminate
 
 import ./choice {
   all_labels, all_labels_keep_priorities, all_labels_take_their_room, choose_labels,
-  has_all_that_fit, keeps_priorities, room_for_all, room_for_links, room_with_markers,
+  has_all_that_fit, keeps_priorities, room_for_all,
 }
 import ./label
 import ./measures
 import ./row
-import ./strip { Place, covers_list }
+import ./strip { Place, covers_list, room_to_start }
 
 pub type Page = measures.Page
 pub type Width = measures.Width
@@ -77,7 +77,8 @@ fn Pager.row_at(self, current: Page) -> Row {
   claim label.is_unbroken(result.labels()) and label.stops_at(result.labels(), here.furthest)
   claim covers_list(result.labels(), here)
     or (result.items.size == 1
-      and row.room_for_labels(@widths, @room) < room_with_markers(current, @widths))
+      and row.room_for_labels(@widths, @room) < room_to_start(here, @widths))
+  claim label.markers_save_room(result.labels(), @widths)
   claim label.has_no_needless_gap(
     result.labels(),
     @widths,
@@ -140,5 +141,5 @@ spec fn Pager.row_width(self, furthest: Page) -> Int {
 
 spec fn Pager.width_with_every_page(self, last: Page) -> Int {
   buttons = @widths.previous + @widths.spacing + @widths.next
-  buttons + @widths.current_extra + room_for_links(last, @widths)
+  buttons + @widths.current_extra + measures.room_for_links(1, last, @widths)
 }

@@ -1,9 +1,10 @@
 // The package's rules, stated about the rows that a caller gets. This file is only here for its
 // proofs. `layout` itself claims that it returns a row for every page of the list.
 
-import ./choice { each_stride_gets_its_turn, is_next_neighbor, room_for_ends, room_for_links }
+import ./choice { each_stride_gets_its_turn, is_next_neighbor, room_for_ends }
 import ./jumps { is_jump, is_nearest_multiple, strides }
 import ./label { Label, is_shown, is_shown_if_it_fits, room_used, unbroken_labels_increase }
+import ./measures { room_for_links }
 import ./pagelinks { Page, PageCount, Pager, Row, Total, Widths, least_room }
 import ./row { room_for_labels }
 import ./strip { Place }
@@ -70,8 +71,7 @@ pub proof fn every_marker_saves_room(pager: Pager, current: Page) {
   claim if pager.layout(current) returns row {
     every item in row.items {
       if item.label is :gap(first, some(last)) {
-        item.width + widths.spacing
-          < room_for_links(last, widths) - room_for_links(first - 1, widths)
+        item.width + widths.spacing < room_for_links(first, last, widths)
       }
     }
   }
@@ -128,7 +128,7 @@ pub proof fn row_fills_its_room_unless_every_page_fits(pager: Pager, current: Pa
   spec room = max(pager.room, least_room(widths, last))
   spec with_every_page = widths.previous
     + widths.spacing
-    + room_for_links(last, widths)
+    + room_for_links(1, last, widths)
     + widths.current_extra
     + widths.next
 

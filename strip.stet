@@ -1,18 +1,24 @@
 // A row that's being filled. It starts as the current page between two gaps, and each link that's
 // added splits a gap. The rules are kept here, so that links can be offered in any order.
+//
+// A marker is only used where it saves room. So a new link never frees any, and a link that's been
+// refused will never fit.
+
+part proofs/strip
 
 import ./label {
-  Label, has_no_needless_gap, is_shown, is_shown_if_it_fits, is_unbroken, room_used,
-  shown_page_is_not_hidden, shows_current, stops_at, total_advance, unbroken_labels_increase,
+  Label, has_no_needless_gap, is_shown, is_shown_if_it_fits, is_unbroken, markers_are_apart,
+  markers_save_room, room_beside, room_to_cover, room_used, shown_page_is_not_hidden, shows_current,
+  stops_at, total_advance, unbroken_labels_increase,
 }
-import ./measures { Page, Widths, max_page }
+import ./measures { Page, Widths, max_page, room_for_links, runs_add_up }
 
 // Where the reader is. `furthest` is the last page that's known to exist.
 pub data Place { current: Page, furthest: Page, may_continue: Bool } where current <= furthest
 
 // Returns the list's last page, if that's known.
 pub fn Place.last(self) -> Page? {
-  if @may_continue { none } else { @furthest }
+  if @may_continue and @furthest < max_page { none } else { @furthest }
 }
 
 pub fn Place.before(self) -> Page? { Page.of(@current - 1) }
@@ -26,39 +32,43 @@ pub type Strip {
   pub readonly widths: Widths,
   pub readonly room: Size,
   pub readonly labels: List<Label>,
-  // This starts out above `room` if there isn't even room for the first gap markers.
   pub readonly used: Size,
 }
-  claim @used == room_used(@labels, @widths)
+  claim @used == room_used(@labels, @widths) and @used <= @room
   claim is_unbroken(@labels)
   claim covers_list(@labels, @place)
   claim shows_current(@labels, @place.current)
   claim stops_at(@labels, @place.furthest)
-  // No two markers are side by side.
-  claim every i in 1..@labels.size {
-    @labels[i - 1] is not :gap(_, _) or @labels[i] is not :gap(_, _)
+  claim markers_save_room(@labels, @widths) and markers_are_apart(@labels)
+  claim every label in @labels {
+    if label is :gap(_, none) { @place.last() is none }
   }
   claim every pub method { @grew_from(old self) }
 
-pub fn Strip.new(place: Place, widths: Widths, room: Size) -> Strip {
-  claim result.place == place and result.widths == widths and result.room == room
-  claim result.is_bare()
+// Returns none if there's no room to account for the pages on each side of the current one.
+pub fn Strip.new(place: Place, widths: Widths, room: Size) -> Strip? {
+  claim (result is none) == (room < room_to_start(place, widths))
+  claim if result is some(strip) {
+    strip.place == place and strip.widths == widths and strip.room == room and strip.is_bare()
+  }
 
-  labels = split_gap(1, place.last(), :current(place.current))
-  used = total_advance(labels, widths)
-  Strip { place, widths, room, labels, used }
+  labels = try split_gap(1, place.last(), :current(place.current), widths, room)
+  Strip { place, widths, room, labels, used: total_advance(labels, widths) }
 }
 
 // Links to a page if it exists and the row would still fit. Returns whether the page is now shown.
 pub fn Strip.offer(edit self, number: Int) -> ignorable Bool {
-  spec needed = old @used + (old self).room_to_show(number)
+  spec enough = old @used + (old self).most_room_to_show(number)
 
   claim result == (1 <= number <= @place.furthest and @shows(number))
   claim @is_done_with(number)
-  claim result or identical(self, old self)
-  claim if @shows(number) { @used == needed } else { needed > @room }
-  claim every other: Int {
-    other == number or is_shown(@labels, other) == is_shown(old @labels, other)
+  claim if @shows(number) { @used <= enough } else { enough > @room }
+  claim if (old self).shows(number) or not result { identical(self, old self) }
+  claim every marker in old @labels {
+    if marker.hides(number) and number <= @place.furthest {
+      result == (old @used + marker.room_to_show(number, @widths) <= @room)
+        and if result { @has_split(marker, number, old self) }
+    }
   }
 
   if number < 1 or number > @place.furthest { return false }
@@ -72,30 +82,26 @@ pub fn Strip.offer(edit self, number: Int) -> ignorable Bool {
   :gap(first, last) = @labels[at] else return true
   proof markers_end_at_shown_pages(self, at, number)
 
-  // Most offers are refused, so the new labels are measured before they're built.
-  extra_markers = Int(first < number) + Int(number < (last else max_page)) - 1
-  used =
-    @used + @widths.link(number) + @widths.spacing + extra_markers * (@widths.gap + @widths.spacing)
-  if used > @room { return false }
-
-  @labels.replace_range(at, at + 1, split_gap(first, last, :link(number)))
-  @used = used
+  spec before = self
+  rest = @used - (@widths.gap + @widths.spacing)
+  parts = split_gap(first, last, :link(number), @widths, @room - rest) else return false
+  @used = rest + total_advance(parts, @widths)
+  @labels.replace_range(at, at + 1, parts)
+  proof refused_pages_stay_refused(before, self, first, last, number)
   true
 }
-
-pub fn Strip.link_count(self) -> Size { @labels.count(label => label is :link(_)) }
 
 // Replaces each marker that hides a single page by that page's link, wherever the link fits.
 pub fn Strip.fill_single_gaps(edit self) {
   claim has_no_needless_gap(@labels, @widths, @room)
 
-  // Each search starts over, since a link that's narrower than its marker frees room for another.
-  while @labels.find_where(label => @is_needless_gap(label)) is some(at) {
-    decreases @labels.count(label => label is :gap(_, _))
+  while @labels.first_where(label => @is_needless_gap(label)) is some(marker) {
+    invariant @grew_from(old self)
+    decreases @room - @used
 
-    page = @labels[at].first_page()
-    @labels[at] = :link(page)
-    @used += @widths.link(page) - @widths.gap
+    page = marker.first_page()
+    prove marker.hides(page) and 0 < marker.room_to_show(page, @widths) <= @room - @used
+    @offer(page)
   }
 }
 
@@ -105,14 +111,62 @@ fn Strip.is_needless_gap(self, label: Label) -> Bool {
     and @used - @widths.gap + @widths.link(first) <= @room
 }
 
-// Returns a label for one page of a gap, with a marker on each side that has pages left.
-fn split_gap(first: Page, last: Page?, shown: Label) -> List<Label> {
+// Returns the narrowest labels for a gap's pages that include `shown`, or none if they don't fit.
+fn split_gap(first: Page, last: Page?, shown: Label, widths: Widths, room: Size) -> List<Label>? {
+  spec number = shown.first_page()
+  spec needed = shown.advance(widths) + room_beside(number, first, last, widths)
+
+  proved require shown is not :gap(_, _) and first <= number <= (last else (max_page - 1))
+  claim (result is none) == (needed > room)
+  claim if result is some(parts) {
+    room_used(parts, widths) == needed
+      and markers_save_room(parts, widths)
+      and is_split(parts, first, last, shown, widths)
+  }
+
+  // Most offers are refused, so the labels are measured before they're built.
   page = shown.first_page()
-  var parts = List<Label>()
-  if first < page { parts.push(:gap(first, page - 1)) }
-  parts.push(shown)
-  if page < (last else max_page) { parts.push(:gap(page + 1, last)) }
-  parts
+  spare = try Size.of(room - shown.advance(widths))
+  before = try measure_cover(first, page - 1, widths, spare)
+  _ = try measure_cover(page + 1, last, widths, spare - before)
+
+  cover(first, page - 1, widths) + [shown] + cover(page + 1, last, widths)
+}
+
+// Returns a marker for these pages, or their links if those take no more room.
+fn cover(first: Int, last: Int?, widths: Widths) -> List<Label> {
+  proved require is_stretch(first, last)
+  claim room_used(result, widths) == room_to_cover(first, last, widths)
+  claim markers_save_room(result, widths) and is_cover(result, first, last, widths)
+
+  end = last else return [:gap(first, none)]
+  if widths.room_for_run(first, end, widths.gap + widths.spacing) is none {
+    return [:gap(first, end)]
+  }
+
+  var links = List<Label>()
+  for page in first..end + 1 {
+    invariant room_used(links, widths) == room_for_links(first, page - 1, widths)
+
+    links.push(:link(page))
+  }
+
+  links
+}
+
+// Returns the room that `cover` would take, or none if that's above `limit`.
+fn measure_cover(first: Int, last: Int?, widths: Widths, limit: Size) -> Size? {
+  spec exact = room_to_cover(first, last, widths)
+
+  proved require is_stretch(first, last)
+  claim if result is some(needed) { needed == exact and needed <= limit } else { exact > limit }
+
+  marker = widths.gap + widths.spacing
+  if last is some(end) and widths.room_for_run(first, end, min(marker, limit)) is some(links) {
+    return links
+  }
+
+  if marker <= limit { marker } else { none }
 }
 
 // The labels run from the list's first page to its last.
@@ -122,7 +176,7 @@ pub spec fn covers_list(labels: [Label], place: Place) -> Bool {
     and labels[labels.size - 1].last_page() == (place.last() else max_page)
 }
 
-// Either nothing has changed, or links were added and the row fits.
+// Any change only added links, and none of those is to a page that didn't fit before.
 pub spec fn Strip.grew_from(self, before: Strip) -> Bool {
   @place == before.place
     and @widths == before.widths
@@ -130,13 +184,20 @@ pub spec fn Strip.grew_from(self, before: Strip) -> Bool {
     and (every page: Page {
       if before.shows(page) { @shows(page) }
     })
-    and (identical(self, before) or (@link_count() > before.link_count() and @used <= @room))
+    and every page: Page {
+      if before.refuses(page) { @refuses(page) }
+    }
+}
+
+// The page is hidden, and a link to it doesn't fit.
+pub spec fn Strip.refuses(self, page: Page) -> Bool {
+  opaque
+
+  not is_shown(@labels, page) and is_shown_if_it_fits(@labels, page, @widths, @room)
 }
 
 // Offering this page would change nothing: it doesn't exist, is shown already or doesn't fit.
-pub spec fn Strip.is_done_with(self, number: Int) -> Bool {
-  if 1 <= number <= @place.furthest { is_shown_if_it_fits(@labels, number, @widths, @room) }
-}
+pub spec fn Strip.is_done_with(self, number: Int) -> Bool { @shows(number) or @refuses(number) }
 
 // The page is shown, unless it isn't known to exist.
 pub spec fn Strip.shows(self, number: Int) -> Bool {
@@ -147,28 +208,44 @@ pub spec fn Strip.hides(self, number: Int) -> Bool {
   1 <= number <= (@place.last() else max_page) and not is_shown(@labels, number)
 }
 
-// Only the current page is shown, as in a new strip.
+// No link has been added yet.
 pub spec fn Strip.is_bare(self) -> Bool {
-  markers = Int(@place.current > 1) + Int(@hides(@place.current + 1))
-  @used
-      == Label.current(@place.current).advance(@widths) + markers * (@widths.gap + @widths.spacing)
-    and every page: Int { is_shown(@labels, page) == (page == @place.current) }
+  @used == room_to_start(@place, @widths)
+    and every label in @labels { is_part(label, @place.current, 1, @place.last(), @widths) }
 }
 
-// How much more room the strip would use if it showed this page.
-pub spec fn Strip.room_to_show(self, number: Int) -> Int {
+// The least room for a row that accounts for every page, such as `… [57] …`.
+pub spec fn room_to_start(place: Place, widths: Widths) -> Int {
+  Label.current(place.current).advance(widths) + room_beside(place.current, 1, place.last(), widths)
+}
+
+// A link to `page` has taken this marker's place, and the other markers are as they were.
+pub spec fn Strip.has_split(self, marker: Label, page: Page, before: Strip) -> Bool {
+  marker is :gap(first, last)
+    and @used == before.used + marker.room_to_show(page, @widths)
+    and every label in @labels {
+      is_part(label, page, first, last, @widths) or (before.labels.has(label) and label != marker)
+    }
+}
+
+// Whether this label is one of those that cover the pages from `first` to `last`, and show `page`.
+pub spec fn is_part(label: Label, page: Page, first: Page, last: Page?, widths: Widths) -> Bool {
+  marker = widths.gap + widths.spacing
+  match label {
+    :gap(from, to) => (from == first and to == page - 1) or (from == page + 1 and to == last)
+    :link(other) | :current(other) => other == page
+      or (first <= other < page and room_for_links(first, page - 1, widths) <= marker)
+      or (last is some(end)
+        and page < other <= end
+        and room_for_links(page + 1, end, widths) <= marker)
+  }
+}
+
+// The room that a link to this page takes if each side that has pages left gets a marker.
+pub spec fn Strip.most_room_to_show(self, number: Int) -> Int {
   if @shows(number) { return 0 }
   marker = @widths.gap + @widths.spacing
   before = if @hides(number - 1) { marker } else { 0 }
   after = if @hides(number + 1) { marker } else { 0 }
   before + @widths.link(number) + @widths.spacing + after - marker
-}
-
-proof fn markers_end_at_shown_pages(strip: Strip, at: Int, page: Page) {
-  require 0 <= at < strip.labels.size, strip.labels[at].hides(page)
-  claim strip.hides(page - 1) == (strip.labels[at].first_page() < page)
-  claim strip.hides(page + 1) == (page < strip.labels[at].last_page())
-
-  shown_page_is_not_hidden(strip.labels, page - 1)
-  shown_page_is_not_hidden(strip.labels, page + 1)
 }

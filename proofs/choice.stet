@@ -2,11 +2,6 @@
 
 part of choice
 
-spec fn has_first_choices(strip: Strip) -> Bool {
-  is_middle_of_three(strip.place)
-    or keeps_priorities(strip.labels, strip.place, strip.widths, strip.room)
-}
-
 spec fn is_done_with_jumps(strip: Strip, stride: Stride) -> Bool {
   strip.is_done_with(jump_forward(strip.place.current, stride))
     and strip.is_done_with(jump_back(strip.place.current, stride))
@@ -24,18 +19,36 @@ spec fn Neighbors.are_shown(self, strip: Strip) -> Bool {
 }
 
 spec fn Neighbors.is_stuck(self, strip: Strip) -> Bool {
-  strip.is_done_with(@last + 1)
-    and (@last == strip.place.furthest or not strip.shows(@last + 1))
-    and strip.is_done_with(@first - 1)
-    and (@first == 1 or not strip.shows(@first - 1))
+  (@last >= strip.place.furthest or strip.refuses(@last + 1))
+    and (@first == 1 or strip.refuses(@first - 1))
+}
+
+proof fn ends_take_more_than_the_start(place: Place, widths: Widths) {
+  spec current = place.current
+  spec furthest = place.furthest
+
+  claim if current > 1 {
+    room_to_cover(1, current - 1, widths)
+      <= Label.link(1).advance(widths) + room_to_cover(2, current - 1, widths)
+  }
+
+  claim if current < furthest {
+    room_to_cover(current + 1, place.last(), widths)
+      <= room_to_cover(current + 1, furthest - 1, widths)
+        + Label.link(furthest).advance(widths)
+        + room_to_cover(furthest + 1, place.last(), widths)
+  }
+
+  if current > 1 { splitting_saves_nothing(1, 1, current - 1, widths) }
+  if current < furthest {
+    splitting_saves_nothing(current + 1, furthest, place.last(), widths)
+  }
 }
 
 proof fn no_neighbor_fits(neighbors: Neighbors, strip: Strip) {
   require neighbors.are_shown(strip), neighbors.is_stuck(strip)
   claim every page in 1..=strip.place.furthest {
     if is_next_neighbor(page, strip.labels, strip.place.current) { strip.is_done_with(page) }
-  } by {
-    shown_page_is_not_hidden(strip.labels, page)
   }
 }
 
@@ -95,7 +108,7 @@ pub proof fn all_labels_keep_priorities(place: Place, widths: Widths, room: Int)
 
 pub proof fn all_labels_take_their_room(place: Place, widths: Widths) {
   claim if all_labels(place) returns labels {
-    room_used(labels, widths) == widths.current_extra + room_for_links(place.furthest, widths)
+    room_used(labels, widths) == widths.current_extra + room_for_links(1, place.furthest, widths)
   }
 
   // This saves a long search.
@@ -109,7 +122,7 @@ proof fn first_labels_take_their_room(labels: [Label], current: Page, widths: Wi
 
   require labels.size <= max_page, every i, label in labels { label == label_for(i + 1, current) }
 
-  claim room_used(labels, widths) == extra + room_for_links(labels.size, widths)
+  claim room_used(labels, widths) == extra + room_for_links(1, labels.size, widths)
 
   if labels.size > 0 {
     first_labels_take_their_room(labels[..labels.size - 1], current, widths)

@@ -72,3 +72,15 @@ proof fn widest_ending_is_widest(
   claim widths.width_with_separators(other, digits_left)
     <= widths.width_with_separators(widest, digits_left)
 }
+
+pub proof fn runs_add_up(first: Int, page: Page, last: Int, widths: Widths) {
+  require first <= page <= last <= max_page
+  decreases last
+  claim room_for_links(first, last, widths)
+    == room_for_links(first, page - 1, widths)
+      + widths.link(page)
+      + widths.spacing
+      + room_for_links(page + 1, last, widths)
+
+  if page < last { runs_add_up(first, page, last - 1, widths) }
+}

@@ -108,16 +108,16 @@ test "the room goes to pages in their order with uneven widths" (
   gap: Small,
   spacing: Small,
   offset: u16,
+  is_exact: Bool,
 ) {
   var widths = Widths { ..terminal_widths, gap: gap * gap, spacing: spacing - 1 }
   for digit, width in digits { widths.digits[digit] = width }
   for (last, strides) in lists {
     current = offset % last + 1
-    for total in [Total.exactly(last), Total.at_least(last)] {
-      for step in 0..25 {
-        pager = Pager { total, widths, room: least_room(widths, last) + step * step }
-        expect "{pager.layout(current)}" == modeled_row(pager, current, last, strides)
-      }
+    total = if is_exact { Total.exactly(last) } else { Total.at_least(last) }
+    for step in 0..25 {
+      pager = Pager { total, widths, room: least_room(widths, last) + step * step }
+      expect "{pager.layout(current)}" == modeled_row(pager, current, last, strides)
     }
   }
 }
