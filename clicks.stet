@@ -23,6 +23,10 @@ export fn Pager.clicks(self, from: Int, to: Int, max_rows: Size? = none) -> Int
     (fails SearchTooLong) == (max_rows is some(limit) and @rows_needed(from, to) > limit)
   }
 
+  claim if fails NoSuchPage(failure) {
+    failure.number == if @total.allows(from) { to } else { from }
+  }
+
   claim if fails SearchTooLong(failure) { max_rows == failure.max_rows }
   claim if max_rows is some(limit) { Pager.row_at.calls.size <= limit }
 

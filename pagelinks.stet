@@ -56,6 +56,7 @@ NoSuchPage is Shown {
 // `least_room`.
 export fn Pager.layout(self, current: Int) -> Row fails NoSuchPage {
   claim fails == not @total.allows(current)
+  claim if fails NoSuchPage(failure) { failure.number == current }
 
   @row_at(@total.checked_page(current))
 }

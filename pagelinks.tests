@@ -58,6 +58,7 @@ test "every page is shown if they all fit, even where a marker wouldn't" {
 test "a page that isn't in the list is refused" {
   number = each(Int.min_value(), -1, 0, 91, Int.max_value())
   expect in_columns(:exactly(90), 40).layout(number) fails NoSuchPage { .. }
+  expect in_columns(:exactly(90), 40).layout(500) fails NoSuchPage { number: 500 }
   expect in_columns(:unknown, 40).layout(max_page + 1) fails NoSuchPage { .. }
 }
 
