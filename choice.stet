@@ -7,13 +7,13 @@ import ./jumps {
   nearest_multiple_is_a_jump, strides,
 }
 import ./label {
-  Label, has_no_needless_gap, is_shown, is_shown_if_it_fits, is_unbroken, markers_save_room,
-  room_to_cover, room_used, shows_current, stops_at,
+  Label, has_no_needless_gap, is_shown, is_shown_if_it_fits, is_unbroken, markers_are_apart,
+  markers_save_room, room_to_cover, room_used, shows_current, stops_at,
 }
 import ./measures { Page, Widths, max_page, room_for_links }
 import ./strip {
   Place, Strip, covers_list, done_pages_are_shown_if_they_fit, hidden_page_has_a_marker,
-  room_to_start, splitting_saves_nothing,
+  is_open_only_if_unknown, room_to_start, splitting_saves_nothing,
 }
 
 // Each side is offered one more neighbor, and then this many jumps, until the jumps run out.
@@ -24,7 +24,8 @@ pub fn choose_labels(place: Place, widths: Widths, room: Size) -> List<Label> {
   claim shows_current(result, place.current)
   claim is_unbroken(result) and stops_at(result, place.furthest)
   claim covers_list(result, place) or (result.size == 1 and room < room_to_start(place, widths))
-  claim markers_save_room(result, widths)
+  claim markers_save_room(result, widths) and markers_are_apart(result)
+  claim is_open_only_if_unknown(result, place)
   claim has_no_needless_gap(result, widths, room) and has_all_that_fit(result, place, widths, room)
   claim keeps_priorities(result, place, widths, room)
   claim if Label.current(place.current).advance(widths) <= room {

@@ -14,7 +14,7 @@ import ./choice {
 import ./label
 import ./measures
 import ./row
-import ./strip { Place, covers_list, room_to_start }
+import ./strip { Place, covers_list, is_open_only_if_unknown, room_to_start }
 
 pub type Page = measures.Page
 pub type Width = measures.Width
@@ -79,6 +79,7 @@ fn Pager.row_at(self, current: Page) -> Row {
   claim covers_list(result.labels(), here)
     or (result.items.size == 1
       and row.room_for_labels(@widths, @room) < room_to_start(here, @widths))
+  claim is_open_only_if_unknown(result.labels(), here) and label.markers_are_apart(result.labels())
   claim label.markers_save_room(result.labels(), @widths)
   claim label.has_no_needless_gap(
     result.labels(),

@@ -3,7 +3,10 @@
 
 import ./choice { each_stride_gets_its_turn, is_next_neighbor, room_for_ends }
 import ./jumps { is_jump, is_nearest_multiple, strides }
-import ./label { Label, is_shown, is_shown_if_it_fits, room_used, unbroken_labels_increase }
+import ./label {
+  Label, is_shown, is_shown_if_it_fits, markers_are_apart, room_beside, room_used,
+  unbroken_labels_increase,
+}
 import ./measures { room_for_links }
 import ./pagelinks { Page, PageCount, Pager, Row, Total, Widths, least_room }
 import ./row { room_for_labels }
@@ -164,7 +167,8 @@ pub proof fn buttons_move_by_one_page(pager: Pager, current: Page) {
   }
 }
 
-// Every page is shown or under a marker, unless the current page has no room for markers beside it.
+// Every page is shown or under a marker, unless no such row fits, when the current page stands
+// alone.
 pub proof fn skipped_pages_are_marked(pager: Pager, current: Page) {
   claim if pager.layout(current) returns row {
     (every item in row.items { item.label.first_page() <= item.label.last_page() })
@@ -174,13 +178,36 @@ pub proof fn skipped_pages_are_marked(pager: Pager, current: Page) {
   }
 
   claim if pager.layout(current) returns row {
-    markers = 2 * (pager.widths.gap + pager.widths.spacing)
+    end: Page? = if is_complete(pager.total, current) {
+      last_known(pager.total, current)
+    } else {
+      none
+    }
+
+    sides = room_beside(current, 1, end, pager.widths)
     is_cramped =
-      row.items.size == 1 and packed_width(row, pager.widths.spacing) + markers > pager.room
+      row.items.size == 1 and packed_width(row, pager.widths.spacing) + sides > pager.room
     first = row.items[0].label.first_page()
     last = row.items[row.items.size - 1].label.last_page()
     is_cramped or (first == 1 and not pager.total.allows(last + 1))
   }
+}
+
+// A marker never suggests pages that the list can't have, or an end that isn't known.
+pub proof fn markers_say_only_what_is_known(pager: Pager, current: Page) {
+  claim if pager.layout(current) returns row {
+    every item in row.items {
+      match item.label {
+        :gap(_, some(last)) => last <= last_known(pager.total, current)
+        :gap(_, none) => not is_complete(pager.total, current)
+        :link(_) | :current(_) => true
+      }
+    }
+  }
+}
+
+pub proof fn markers_are_never_side_by_side(pager: Pager, current: Page) {
+  claim if pager.layout(current) returns row { markers_are_apart(row.labels()) }
 }
 
 pub proof fn no_end_is_hidden_that_would_fit(pager: Pager, current: Page) {
@@ -329,6 +356,11 @@ pub spec fn last_known(total: Total, current: Page) -> Page {
     :exactly(pages) | :at_least(pages) => max(pages, current)
     :unknown => current
   }
+}
+
+// No page can come after the last known one.
+pub spec fn is_complete(total: Total, current: Page) -> Bool {
+  not total.allows(last_known(total, current) + 1)
 }
 
 // The width of a row such as `< [57] >`.

@@ -40,9 +40,7 @@ pub type Strip {
   claim shows_current(@labels, @place.current)
   claim stops_at(@labels, @place.furthest)
   claim markers_save_room(@labels, @widths) and markers_are_apart(@labels)
-  claim every label in @labels {
-    if label is :gap(_, none) { @place.last() is none }
-  }
+  claim is_open_only_if_unknown(@labels, @place)
   claim every pub method { @grew_from(old self) }
 
 // Returns none if there's no room to account for the pages on each side of the current one.
@@ -174,6 +172,13 @@ pub spec fn covers_list(labels: [Label], place: Place) -> Bool {
   labels.size > 0
     and labels[0].first_page() == 1
     and labels[labels.size - 1].last_page() == (place.last() else max_page)
+}
+
+// A marker only lacks a last page if the list does.
+pub spec fn is_open_only_if_unknown(labels: [Label], place: Place) -> Bool {
+  every label in labels {
+    if label is :gap(_, none) { place.last() is none }
+  }
 }
 
 // Any change only added links, and none of those is to a page that didn't fit before.
