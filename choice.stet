@@ -38,6 +38,7 @@ pub fn choose_labels(place: Place, widths: Widths, room: Size) -> List<Label> {
   strip.labels
 }
 
+// One pass is enough, since a link that's refused never fits later.
 fn fill(edit strip: Strip) {
   proved require strip.is_bare()
   claim strip.grew_from(old strip)

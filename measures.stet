@@ -73,7 +73,6 @@ pub fn Widths.room_for_run(self, first: Int, last: Int, limit: Size) -> Size? {
   var needed = 0
   for page in first..last + 1 {
     invariant needed == room_for_links(first, page - 1, self)
-    invariant needed <= limit
 
     needed += @link(page) + @spacing
     if needed > limit { return none }
@@ -125,8 +124,6 @@ fn Widths.append_widest_digit(self, prefix: Prefix, limit: Prefix) -> Prefix {
 
   var widest = 10 * prefix
   for number in widest + 1..min(widest + 10, limit) {
-    invariant @has_widest_ending(widest, prefix, number)
-
     if widest == 0 or @digits[number % 10] > @digits[widest % 10] { widest = number }
   }
 

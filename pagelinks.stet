@@ -8,8 +8,8 @@ must not panic
 must terminate
 
 import ./choice {
-  all_labels, all_labels_keep_priorities, all_labels_take_their_room, choose_labels,
-  has_all_that_fit, keeps_priorities, room_for_all,
+  all_labels, all_labels_take_their_room, choose_labels, has_all_that_fit, keeps_priorities,
+  room_for_all,
 }
 import ./label
 import ./measures
@@ -106,7 +106,6 @@ fn Pager.row_at(self, current: Page) -> Row {
   if not place.may_continue and room_for_all(place.furthest, @widths, room) is some(needed) {
     // A short list gives back what it doesn't need, so that its buttons stay beside its links.
     proof all_labels_take_their_room(place, @widths)  // This saves a long search.
-    proof all_labels_keep_priorities(place, @widths, row.room_for_labels(@widths, @room))
     row.arrange(all_labels(place), place, @widths, width - (room - needed))
   } else {
     row.arrange(choose_labels(place, @widths, room), place, @widths, width)

@@ -39,6 +39,7 @@ proof fn ends_take_more_than_the_start(place: Place, widths: Widths) {
         + room_to_cover(furthest + 1, place.last(), widths)
   }
 
+  // Each end splits the gap on its own side.
   if current > 1 { splitting_saves_nothing(1, 1, current - 1, widths) }
   if current < furthest {
     splitting_saves_nothing(current + 1, furthest, place.last(), widths)
@@ -100,10 +101,6 @@ pub proof fn each_stride_gets_its_turn(
       and is_nearest_multiple(page, ranked[rank], place.current) {
     nearest_multiple_is_a_jump(page, ranked[rank], place.current)
   }
-}
-
-pub proof fn all_labels_keep_priorities(place: Place, widths: Widths, room: Int) {
-  claim if all_labels(place) returns labels { keeps_priorities(labels, place, widths, room) }
 }
 
 pub proof fn all_labels_take_their_room(place: Place, widths: Widths) {

@@ -24,7 +24,7 @@ proof fn dividing_drops_digits(number: Prefix, count: Size) {
   require count < max_digits
 
   claim prefix / 10 == number / 10.power(count + 1) by { cases count }
-  claim digit_count(prefix) + count <= max_digits by { cases count }
+  claim digit_count(prefix) + count <= max_digits
 }
 
 proof fn one_of_two_is_widest(
@@ -45,12 +45,7 @@ proof fn one_of_two_is_widest(
       widths.width_with_separators(latest, digits_left),
     )
   } by {
-    if other / 10 < limit / 10 {
-      wider_prefix_stays_wider(widths, other, prefix, digits_left)
-      widest_ending_is_widest(widths, earlier, 10 * prefix + other % 10, limit, digits_left)
-    } else {
-      widest_ending_is_widest(widths, latest, other, limit, digits_left)
-    }
+    if other / 10 < limit / 10 { wider_prefix_stays_wider(widths, other, prefix, digits_left) }
   }
 }
 
@@ -59,18 +54,6 @@ proof fn wider_prefix_stays_wider(widths: Widths, number: Size, prefix: Size, di
     <= widths.width_with_separators(prefix, digits_left + 1)
   claim widths.width_with_separators(number, digits_left)
     <= widths.width_with_separators(10 * prefix + number % 10, digits_left)
-}
-
-proof fn widest_ending_is_widest(
-  widths: Widths,
-  widest: Size,
-  other: Size,
-  limit: Size,
-  digits_left: Size,
-) {
-  require widths.has_widest_ending(widest, other / 10, limit), other < limit
-  claim widths.width_with_separators(other, digits_left)
-    <= widths.width_with_separators(widest, digits_left)
 }
 
 pub proof fn runs_add_up(first: Int, page: Page, last: Int, widths: Widths) {

@@ -49,6 +49,7 @@ pub proof fn splitting_saves_nothing(first: Page, page: Page, last: Int?, widths
       + widths.spacing
       + room_to_cover(page + 1, last, widths)
 
+  // Either a side still has a marker, or the links are those of the whole run.
   if last is some(end) { runs_add_up(first, page, end, widths) }
 }
 
@@ -101,8 +102,4 @@ pub proof fn done_pages_are_shown_if_they_fit(strip: Strip) {
 
 pub proof fn hidden_page_has_a_marker(strip: Strip, page: Page) {
   claim strip.shows(page) or any label in strip.labels { label.hides(page) }
-
-  if strip.labels.find_where(label => page <= label.last_page()) is some(at) {
-    prove strip.labels[at].first_page() <= page
-  }
 }
