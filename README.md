@@ -48,9 +48,9 @@ Pages run from 1 to 2^53 - 1. `layout` and `clicks` take any number, and fail wi
 
 **The total** is `:exactly(n)`, `:at_least(n)` or `:unknown`, and an empty list has one page. Without an exact total, links lead only to pages that are known to exist, the row ends in a marker, and the next button goes on.
 
-**The room** includes the buttons, which sit at its edges with the rest centered between them. If an exact total's pages all fit, the row shrinks to them. If the markers don't fit beside the current page, it stands alone. Below `least_room`, the row overflows so that the current page is still shown, and `row.width` is then above `room`.
+**The room** includes the buttons, which sit at its edges with the rest centered between them. If an exact total's pages all fit, the row shrinks to them. If neither markers nor links can cover the other pages in that room, the current page stands alone. Below `least_room`, the row overflows so that the current page is still shown, and `row.width` is then above `room`.
 
-**Speed.** An ordinary row takes a few microseconds, though one of 100,000 links takes a second, and that grows with the square. `clicks` may lay out most of the list's rows, which takes about 10 ms for 5,000 pages, 2 s for a million, and 30 s and 300 MB for ten million. To limit that, pass `max_rows`, and it fails with `SearchTooLong` where it would need more. It needs at most one row for each page that's fewer clicks away than `to`.
+**Speed.** An ordinary row takes a few microseconds, though one of 100,000 links takes up to 3 s, and that grows with the square. `clicks` may lay out most of the list's rows, which takes about 10 ms for 5,000 pages, 4 s for a million, and a minute and 300 MB for ten million. Nothing limits that unless you pass `max_rows`, and then it fails with `SearchTooLong` where it would need more. It needs at most one row for each page that's fewer clicks away than `to`.
 
 ## What's proved
 
@@ -63,25 +63,24 @@ These hold for every total, page, room and set of widths (proved.stet):
 - With an exact total and the same widths and room, both buttons have the same place and size on every page.
 - Nothing overlaps, and the row fits any room that's at least the `least_room` of the last known page.
 - Links lead only to pages that are known to exist. The buttons move by one page, and lack a target only at the list's ends.
-- Every page is shown or under a marker, unless the current page stands alone for want of room for two markers.
+- Every page is shown or under a marker, unless no such row fits, when the current page stands alone.
+- No two markers are side by side. A marker's last page is known to exist, and it has none only if the list may continue.
 - The row takes all of its room, unless an exact total's pages all fit, when it shows them all and shrinks to them. The items are centered between the buttons, and `least_room` is just what the table above says.
 - Among the pages that are known to exist, no marker hides an end, a jump or the nearest hidden page on either side, if that page's link would fit in the row too. A jump is the nearest multiple of 5, 10, 20, 50, 100 and so on that's at least two pages away, on each side.
 - If the room would hold a row like `< 1 … [2347] … 5000 >` or `< 1 2 [3] … 5000 >`, page 1 and the last known page are both shown. With room for two more links, so are the current page's two neighbors.
-- After that, each size of jump in turn is shown on both sides, with two more neighbors for every three sizes, as far as the room is sure to hold them. Here and for the first neighbors, every link is counted at the widest, and every jump with a marker of its own.
+- After that, each size of jump in turn is shown on both sides, with two more neighbors for every three sizes, as far as the room is sure to hold them. Here and for the first neighbors, every link is counted as the list's widest, and every jump with a marker of its own.
 
 These hold for every call of `clicks` (clicks.stet):
 
 - The rows' links and buttons do get a reader there in that many clicks, and no way is shorter.
-- It fails with `NoSuchPage` just when one of the pages is outside the list. Otherwise it fails just when it needs more than `max_rows` rows, and it never lays out more than that.
+- It fails with `NoSuchPage` just when one of the pages is outside the list, and names that page. Otherwise it fails just when it needs more than `max_rows` rows, and it never lays out more than that.
 
 It's also proved that `layout` refuses only the pages outside the list, and that no call panics or runs forever, given enough memory.
 
 ## What's only tested
 
-- The order in which the sizes of jump take their turns.
-- Which link wins when there's room for only one of a pair, or for more than the rules above are sure of.
-- That a long list's row has no links but ends, neighbors, jumps, single pages between them and pages that take no more room than a marker.
-- That the jumps keep a list of 5,000 pages a few clicks apart.
+- Whole rows are compared with a slow model (tests/priorities.tests). That covers the order in which the sizes of jump take their turns, and which link wins when there's room for only one of a pair, or for more than the rules above are sure of. It also covers that a row has no links but ends, neighbors, jumps, single pages between them and pages that take no more room than a marker.
+- That a sample of pages, in a list of 5,000, are at most 20 clicks apart in 60 columns, and 10 in 120. Narrower rows have few jumps or none, so it can take 80 clicks in 40 columns, and 2,400 in 30.
 - The calls from Python, and how a row or a failure prints.
 
 A width, a room or a total that's outside its type's range is caught at run time, where you build it.
