@@ -11,6 +11,7 @@ import ./choice {
   all_labels, all_labels_take_their_room, choose_labels, has_all_that_fit, keeps_priorities,
   room_for_all,
 }
+import ./halving { bounds_of }
 import ./label
 import ./measures
 import ./row
@@ -24,6 +25,7 @@ pub type Label = label.Label
 pub type Item = row.Item
 pub type Button = row.Button
 pub type Row = row.Row
+pub type HalvingLinks = halving.HalvingLinks
 
 // The highest page number, which is the largest integer that's safe in JSON and JavaScript.
 export const max_page: Int = measures.max_page
@@ -59,6 +61,15 @@ export fn Pager.layout(self, current: Int) -> Row fails NoSuchPage {
   claim if fails NoSuchPage(failure) { failure.number == current }
 
   @row_at(@total.checked_page(current))
+}
+
+// Returns the back and forward halving links of page `current`, whether or not its row shows them.
+export fn Pager.halving_links(self, current: Int) -> HalvingLinks fails NoSuchPage {
+  claim fails == not @total.allows(current)
+  claim if fails NoSuchPage(failure) { failure.number == current }
+
+  place = @total.place_of(@total.checked_page(current))
+  bounds_of(place.current, place.furthest).links_from(place.current)
 }
 
 // Returns the room for both buttons and the widest current page, in a list of `last` pages.
