@@ -2,6 +2,7 @@
 
 part choice_rules, proofs/choice
 
+import ./halving { bounds_of }
 import ./jumps {
   Stride, is_jump, is_nearest_multiple, is_round, jump_back, jump_forward,
   nearest_multiple_is_a_jump, strides,
@@ -20,7 +21,7 @@ import ./strip {
 const jumps_per_neighbor = 3
 
 // Chooses a row's labels. `room` has to include a space after the last of them.
-pub fn choose_labels(place: Place, widths: Widths, room: Size) -> List<Label> {
+pub fn choose_labels(place: Place, widths: Widths, room: Size, is_seeking: Bool) -> List<Label> {
   claim shows_current(result, place.current)
   claim is_unbroken(result) and stops_at(result, place.furthest)
   claim covers_list(result, place) or (result.size == 1 and room < room_to_start(place, widths))
@@ -34,12 +35,12 @@ pub fn choose_labels(place: Place, widths: Widths, room: Size) -> List<Label> {
 
   proof ends_take_more_than_the_start(place, widths)
   var strip = Strip(place, widths, room) else return [:current(place.current)]
-  fill(edit strip)
+  fill(edit strip, is_seeking)
   strip.labels
 }
 
 // One pass is enough, since a link that's refused never fits later.
-fn fill(edit strip: Strip) {
+fn fill(edit strip: Strip, is_seeking: Bool) {
   proved require strip.is_bare()
   claim strip.grew_from(old strip)
   claim has_no_needless_gap(strip.labels, strip.widths, strip.room)
@@ -49,8 +50,8 @@ fn fill(edit strip: Strip) {
   ranked = strides(strip.place.furthest)
   var neighbors = Neighbors { first: strip.place.current, last: strip.place.current }
 
-  // The ends come first, since the buttons already lead to the nearest neighbors.
-  offer_ends(edit strip)
+  // Far pages come first, since the buttons already lead to the nearest neighbors.
+  if is_seeking { offer_ends_and_halves(edit strip) } else { offer_ends(edit strip) }
   offer_links(edit strip, edit neighbors, ranked)
   strip.fill_single_gaps()
 
@@ -80,6 +81,23 @@ fn offer_ends(edit strip: Strip) {
   }
 
   strip.offer(strip.place.furthest)
+}
+
+// Offers the ways down to a page, and then the bounds, by which a reader can climb back out.
+fn offer_ends_and_halves(edit strip: Strip) {
+  bounds = bounds_of(strip.place.current, strip.place.furthest)
+  links = bounds.links_from(strip.place.current)
+  strip.offer(1)
+  offer_beyond_buttons(edit strip, links.forward)
+  offer_beyond_buttons(edit strip, links.back)
+  strip.offer(strip.place.furthest)
+  offer_beyond_buttons(edit strip, bounds.upper)
+  offer_beyond_buttons(edit strip, bounds.lower)
+}
+
+// A page that a button reaches waits for its turn as a neighbor.
+fn offer_beyond_buttons(edit strip: Strip, wanted: Page?) {
+  if wanted is some(page) and (page - strip.place.current).abs() > 1 { strip.offer(page) }
 }
 
 // Offers neighbors and jumps, in order of their use to the reader.

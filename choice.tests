@@ -2,7 +2,8 @@ import ./measures { terminal_widths }
 
 // Returns the labels that are chosen for so many terminal columns.
 fn chosen(current: Page, furthest: Page, columns: Int, may_continue: Bool = false) -> Text {
-  labels = choose_labels(Place { current, furthest, may_continue }, terminal_widths, columns + 1)
+  place = Place { current, furthest, may_continue }
+  labels = choose_labels(place, terminal_widths, columns + 1, is_seeking: false)
   labels.map(label => "{label}").join(" ")
 }
 

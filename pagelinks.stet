@@ -45,7 +45,13 @@ pub type Total =
   | unknown
 
 // A list of pages, and the room that there is for its row of links, buttons included.
-pub data Pager { total: Total, widths: Widths, room: Width }
+pub data Pager {
+  total: Total,
+  widths: Widths,
+  room: Width,
+  // Whether the rows are for seeking a far page, by halving the list, and not for reading.
+  is_seeking: Bool = false,
+}
 
 // A page number is below 1, or past the end of the list.
 pub data NoSuchPage { number: Int }
@@ -119,7 +125,7 @@ fn Pager.row_at(self, current: Page) -> Row {
     proof all_labels_take_their_room(place, @widths)  // This saves a long search.
     row.arrange(all_labels(place), place, @widths, width - (room - needed))
   } else {
-    row.arrange(choose_labels(place, @widths, room), place, @widths, width)
+    row.arrange(choose_labels(place, @widths, room, @is_seeking), place, @widths, width)
   }
 }
 

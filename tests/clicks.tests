@@ -60,7 +60,8 @@ test "every count in a small list is the shortest path" {
   // Where the list may continue, the model goes on to page 90, in case overshooting would help.
   (total, last) = each((Total.exactly(45), 45), (Total.at_least(25), 90), (Total.unknown, 90))
   widths = Widths { ..terminal_widths, gap: each(1, 3) }
-  pager = Pager { total, widths, room: each(0, 13, 16, 21, 26, 31, 38, 50, 200) }
+  room = each(0, 13, 16, 21, 26, 31, 38, 50, 200)
+  pager = Pager { total, widths, room, is_seeking: each(false, true) }
   best = clicks_table(pager, last)
   for from in 1..=45 {
     for to in 1..=45 { expect pager.clicks(from, to) == best[from][to] }
@@ -149,7 +150,7 @@ test "a page that isn't in the list is reported before the limit is" {
 }
 
 test "a search needs a row for each page that's nearer than its goal" {
-  pager = in_columns(:exactly(400), each(0, 24, 40, 70))
+  pager = Pager { ..in_columns(:exactly(400), each(0, 24, 40, 70)), is_seeking: each(false, true) }
   from = each(1, 234)
   best = clicks_from(pager, from, 400)
   for to in 3..=400 by 19 {

@@ -2,6 +2,7 @@
 // and keeps it if there's any way to fit it beside those that are kept already.
 
 import pagelinks { Pager, Total, Widths, least_room, terminal_widths }
+import ./halving_model { Halving, modeled_halvings }
 
 data Sketch { words: List<Text> = [], width: Int = 0 }
 
@@ -62,11 +63,26 @@ fn Model.keep_neighbors(edit self, reach: Int) {
   }
 }
 
-fn modeled_row(pager: Pager, current: Int, last: Int, strides: [Int]) -> Text {
+fn Model.keep_beyond_buttons(edit self, wanted: Int?) {
+  if wanted is some(page) and page != @current - 1 and page != @current + 1 { @keep(page) }
+}
+
+fn modeled_row(pager: Pager, current: Int, halvings: [Halving], strides: [Int]) -> Text {
+  (last, halving) = (halvings.size, halvings[current - 1])
   var model = Model { pager, current, last, pages: Set() }
   if not model.keep(current) { return "< [{current}] >" }
   model.keep(1)
+  if pager.is_seeking {
+    model.keep_beyond_buttons(halving.forward)
+    model.keep_beyond_buttons(halving.back)
+  }
+
   model.keep(last)
+  if pager.is_seeking {
+    model.keep_beyond_buttons(halving.upper)
+    model.keep_beyond_buttons(halving.lower)
+  }
+
   for rank, stride in strides {
     if rank % 3 == 0 { model.keep_neighbors(rank / 3 + 1) }
     model.keep((current + 2).round_up(stride))
@@ -86,19 +102,21 @@ fn modeled_row(pager: Pager, current: Int, last: Int, strides: [Int]) -> Text {
 test "the room goes to pages in their order, however wide the marker is" {
   widths = Widths { ..terminal_widths, gap: each(0, 1, 3, 7) }
   total = each(Total.exactly(23), Total.at_least(23))
+  is_seeking = each(false, true)
+  halvings = modeled_halvings(23)
   for room in 8..=66 {
-    pager = Pager { total, widths, room }
+    pager = Pager { total, widths, room, is_seeking }
     for current in 1..=23 {
-      expect "{pager.layout(current)}" == modeled_row(pager, current, 23, [10, 5, 20])
+      expect "{pager.layout(current)}" == modeled_row(pager, current, halvings, [10, 5, 20])
     }
   }
 }
 
-const lists: List<(Int, List<Int>)> = [
-  (3, []),
-  (9, [5]),
-  (102, [10, 100, 5, 50, 20]),
-  (5000, [100, 10, 1000, 50, 5, 500, 200, 20, 2000]),
+const lists: List<(List<Halving>, List<Int>)> = [
+  (modeled_halvings(3), []),
+  (modeled_halvings(9), [5]),
+  (modeled_halvings(102), [10, 100, 5, 50, 20]),
+  (modeled_halvings(5000), [100, 10, 1000, 50, 5, 500, 200, 20, 2000]),
 ]
 
 type Small = Int where 1 <= it <= 6
@@ -112,12 +130,15 @@ test "the room goes to pages in their order with uneven widths" (
 ) {
   var widths = Widths { ..terminal_widths, gap: gap * gap, spacing: spacing - 1 }
   for digit, width in digits { widths.digits[digit] = width }
-  for (last, strides) in lists {
+  for (halvings, strides) in lists {
+    last = halvings.size
     current = offset % last + 1
     total = if is_exact { Total.exactly(last) } else { Total.at_least(last) }
     for step in 0..25 {
-      pager = Pager { total, widths, room: least_room(widths, last) + step * step }
-      expect "{pager.layout(current)}" == modeled_row(pager, current, last, strides)
+      for is_seeking in [false, true] {
+        pager = Pager { total, widths, room: least_room(widths, last) + step * step, is_seeking }
+        expect "{pager.layout(current)}" == modeled_row(pager, current, halvings, strides)
+      }
     }
   }
 }

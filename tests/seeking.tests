@@ -1,14 +1,23 @@
 // What a reader who's looking for a far page would notice.
 
-import pagelinks { HalvingLinks, NoSuchPage, Pager, Total, Width, max_page, terminal_widths }
+import pagelinks {
+  HalvingLinks, NoSuchPage, Pager, SearchTooLong, Total, Width, Widths, max_page, terminal_widths,
+}
 import ./halving_model { modeled_halvings }
 
 fn reading(total: Total = :exactly(5000), room: Width = 30) -> Pager {
   Pager { total, widths: terminal_widths, room }
 }
 
+fn seeking(total: Total = :exactly(5000), room: Width = 30) -> Pager {
+  Pager { ..reading(total, room), is_seeking: true }
+}
+
+// These are the widths in README.md.
+const pixels = Widths { digits: [8; 10], gap: 14, previous: 60, next: 40, padding: 12, spacing: 4 }
+
 test "a page has a halving link on each side that has pages left to search" {
-  pager = reading(room: each(0, 30, 200))
+  pager = Pager { ..reading(room: each(0, 30, 200)), is_seeking: each(false, true) }
   expect pager.halving_links(1) == HalvingLinks { back: none, forward: 3000 }
   expect pager.halving_links(2300) == HalvingLinks { back: 2250, forward: 2400 }
   expect pager.halving_links(2347) == HalvingLinks { back: 2346, forward: 2348 }
@@ -40,4 +49,60 @@ test "every page has the halving links that splitting the whole list gives it" {
     links = reading(:exactly(last)).halving_links(at + 1)
     expect links.back == modeled.back and links.forward == modeled.forward
   }
+}
+
+test "each row on the way down to a page halves what's left, and the buttons stay still" {
+  (page, expected) = each(
+    (1, "< [1] 2 … 100 … 3000 … 5000 >"),
+    (3000, "< 1 … 2000 … [3000] … 4000 … >"),
+    (2000, "< 1 … 1000 … [2000] … 2500 … >"),
+    (2500, "< 1 … 2200 … [2500] … 2700 … >"),
+  )
+
+  row = seeking().layout(page)
+  expect "{row}" == expected and row.next.x == 29
+}
+
+test "a caller who doesn't ask for seeking gets reading rows" {
+  expect "{reading().layout(2500)}" == "< 1 … [2500] 2501 … 5000 >"
+  expect reading().clicks(1, 2500) == 2401
+}
+
+test "the room goes to page 1, the halving links, the last page and then the bounds" {
+  (room, expected) = each(
+    (14, "< … [2500] … >"),
+    (23, "< 1 … [2500] … 2700 … >"),
+    (29, "< 1 … [2500] … 2700 … 5000 >"),
+    (43, "< 1 … 2200 … [2500] … 2700 … 3000 … 5000 >"),
+    (60, "< 1 … 2000 … 2200 … 2499 [2500] 2501 … 2700 … 3000 … 5000 >"),
+  )
+
+  expect "{seeking(room: room).layout(2500)}" == expected
+}
+
+test "a halving link that a button reaches waits for its turn as a neighbor" {
+  expect "{seeking().layout(2347)}" == "< 1 … [2347] … 2350 … 5000 >"
+  expect "{Pager { ..seeking(), widths: pixels, room: 375 }.layout(2347)}"
+    == "< 1 … [2347] 2348 … 2350 … 5000 >"
+}
+
+test "without an exact total, a seeking row halves the pages that are known" {
+  expect "{seeking(:at_least(1000)).layout(500)}" == "< 1 … 300 … [500] … 700 … >"
+  expect "{seeking(:at_least(1000)).layout(1200)}" == "< 1 … 1000 … 1199 [1200] … >"
+  expect "{seeking(:unknown).layout(2347)}" == "< 1 … 1000 … 2346 [2347] … >"
+  expect "{seeking(:unknown).layout(1)}" == "< [1] … >"
+}
+
+test "a seeking row shrinks to a short list, and overflows a room that's too small" {
+  row = seeking(:exactly(7)).layout(4)
+  expect "{row}" == "< 1 2 3 [4] 5 6 7 >" and row.width == 19
+  expect seeking(room: 0).layout(2500) == reading(room: 0).layout(2500)
+}
+
+test "clicks are counted on the pager's own kind of row" {
+  expect seeking().clicks(1, 2500) == 3
+  expect seeking().clicks(1, 2347) == 10
+  expect seeking().clicks(2347, 3862) == 12
+  expect seeking().clicks(1, 5001) fails NoSuchPage { number: 5001 }
+  expect seeking().clicks(1, 2347, max_rows: 10) fails SearchTooLong { max_rows: 10 }
 }
