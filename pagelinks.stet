@@ -87,6 +87,13 @@ export fn least_room(widths: Widths, last: PageCount) -> Int {
   widths.previous + widths.spacing + current + widths.spacing + widths.next
 }
 
+// Returns the room for `< 1 … a … [p] … b … >`, in a list of `last` pages. With at least this
+// much, seeking rows put those pages at most 4 clicks apart for each digit of `last`, plus one.
+export fn seeking_room(widths: Widths, last: PageCount) -> Int {
+  links = widths.link(1) + 3 * widths.widest_link(Total.exactly(last).known_pages())
+  widths.previous + links + widths.current_extra + 4 * widths.gap + 9 * widths.spacing + widths.next
+}
+
 // proved.stet derives the package's rules from the claims here.
 fn Pager.row_at(self, current: Page) -> Row {
   spec here = @total.place_of(current)

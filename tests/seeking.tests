@@ -1,7 +1,8 @@
 // What a reader who's looking for a far page would notice.
 
 import pagelinks {
-  HalvingLinks, NoSuchPage, Pager, SearchTooLong, Total, Width, Widths, max_page, terminal_widths,
+  HalvingLinks, NoSuchPage, Page, Pager, Row, SearchTooLong, Total, Width, Widths, max_page,
+  seeking_room, terminal_widths,
 }
 import ./halving_model { modeled_halvings }
 
@@ -105,4 +106,73 @@ test "clicks are counted on the pager's own kind of row" {
   expect seeking().clicks(2347, 3862) == 12
   expect seeking().clicks(1, 5001) fails NoSuchPage { number: 5001 }
   expect seeking().clicks(1, 2347, max_rows: 10) fails SearchTooLong { max_rows: 10 }
+}
+
+test "the seeking room holds page 1, the current page and both halving links" {
+  (pages, columns, wide) = each((0, 21, 272), (1, 21, 272), (5000, 30, 344), (1_000_000, 39, 416))
+  expect seeking_room(terminal_widths, pages) == columns and seeking_room(pixels, pages) == wide
+}
+
+// Returns the most clicks that it takes to get from one page to another that has a row here.
+fn most_clicks(rows: [Row], from: Int) -> Int {
+  var seen = Set.of([from]), frontier: List<Int> = [from], clicks = 0
+  while seen.size < rows.size {
+    expect not frontier.is_empty()
+    var found = List<Int>()
+    for page in frontier {
+      for target in rows[page - 1].targets() {
+        if target <= rows.size and seen.add(Int(target)) { found.push(target) }
+      }
+    }
+
+    frontier = found
+    clicks += 1
+  }
+
+  clicks
+}
+
+fn first_rows(pager: Pager, count: Int) -> List<Row> {
+  var rows = List<Row>()
+  for page in 1..=count { rows.push(pager.layout(page)) }
+  rows
+}
+
+test "none of 5,000 pages is more than 14 clicks from page 1" {
+  expect most_clicks(first_rows(seeking(), 5000), 1) == 14
+}
+
+type Small = Int where 1 <= it <= 6
+type SmallPage = Int where 1 <= it <= 1200
+
+test "with the seeking room, pages are 4 clicks apart for each digit, plus one" (
+  digits: [Small; 10],
+  gap: Small,
+  extra: Small,
+  one: SmallPage,
+  other: SmallPage,
+  is_exact: Bool,
+) {
+  var widths = Widths { ..terminal_widths, gap: gap * gap - 1 }
+  for digit, width in digits { widths.digits[digit] = width }
+  (from, last) = (min(one, other), max(one, other))
+  total = if is_exact { Total.exactly(last) } else { Total.at_least(last) }
+  pager = Pager { total, widths, room: seeking_room(widths, last) + extra - 1, is_seeking: true }
+  expect most_clicks(first_rows(pager, last), from) <= 4 * "{last}".size + 1
+}
+
+test "halving links lead to any page of the longest lists" (one: Page, other: Page) {
+  goal = min(one, other)
+  last = each(max(one, other), max_page)
+  pager = seeking(:exactly(last), seeking_room(terminal_widths, last))
+  var page: Page = 1, clicks = 0
+  while page != goal {
+    links = pager.halving_links(page)
+    toward_goal = if goal == last { last } else if goal < page { links.back } else { links.forward }
+    next = toward_goal else panic("the goal is on this side")
+    expect pager.layout(page).targets().has(next)
+    page = next
+    clicks += 1
+    expect clicks <= 4 * "{last}".size
+  }
 }
