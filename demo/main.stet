@@ -1,6 +1,6 @@
 // Draws some pagers in a terminal, with each label at the position that the package gave it.
 
-import pagelinks { Pager, Row, terminal_widths }
+import pagelinks { Page, Pager, Row, seeking_room, terminal_widths }
 
 fn write_at(edit line: Text, x: Int, text: Str) { line = line.pad_end(x) + text }
 
@@ -21,6 +21,10 @@ fn draw(row: Row) -> Text {
   line
 }
 
+fn page_or_none(link: Page?) -> Text {
+  if link is some(page) { "{page}" } else { "none" }
+}
+
 fn main() {
   pager = Pager { total: :exactly(5000), widths: terminal_widths, room: 60 }
   Console.print("The buttons stay still as the reader advances.")
@@ -34,5 +38,15 @@ fn main() {
     resized = Pager { ..pager, room }
     Console.print("\nIn {room} columns, page 3862 is {resized.clicks(2347, 3862)} clicks away.")
     Console.print(draw(resized.layout(2347)))
+  }
+
+  reading = Pager { ..pager, room: seeking_room(terminal_widths, 5000) }
+  seeking = Pager { ..reading, is_seeking: true }
+  Console.print("\nIn {reading.room} columns, page 2500 is {reading.clicks(1, 2500)} clicks away.")
+  Console.print("With rows for seeking it's {seeking.clicks(1, 2500)}, by the halving links.")
+  for page in [1, 3000, 2000, 2500] {
+    links = seeking.halving_links(page)
+    keys = "back: {page_or_none(links.back)}, forward: {page_or_none(links.forward)}"
+    Console.print("{draw(seeking.layout(page))}   {keys}")
   }
 }

@@ -11,4 +11,7 @@ test "the demo runs to its end" {
   code = with Console = edit stdout, Log = FakeLog.new() { main() }
   expect code == 0
   expect stdout.out.utf8_lossy().contains("In 80 columns, page 3862 is 7 clicks away.")
+  expect stdout.out.utf8_lossy().contains("With rows for seeking it's 3, by the halving links.")
+  expect stdout.out.utf8_lossy()
+    .ends_with("< 1 … 2200 … [2500] … 2700 … >   back: 2200, forward: 2700\n")
 }

@@ -1,6 +1,8 @@
 import unittest
 
-from stet_pagelinks import Label, NoSuchPage, Pager, SearchTooLong, Total, Widths
+from stet_pagelinks import (
+    HalvingLinks, Label, NoSuchPage, Pager, SearchTooLong, Total, Widths, seeking_room,
+)
 
 WIDTHS = Widths(digits=[8] * 10, gap=14, previous=60, next=40, padding=12, spacing=4)
 PAGER = Pager(total=Total.exactly(5000), widths=WIDTHS, room=640)
@@ -23,3 +25,21 @@ class PagerTest(unittest.TestCase):
     def test_clicks_across_a_million_pages_with_only_buttons(self):
         cramped = Pager(total=Total.exactly(1_000_000), widths=WIDTHS, room=0)
         self.assertEqual(cramped.clicks(1_000_000, 100_000), 900_000)
+
+    def test_seeking(self):
+        phone = Pager(total=Total.exactly(5000), widths=WIDTHS, room=375, is_seeking=True)
+        self.assertEqual(str(phone.layout(2347)), "< 1 … [2347] 2348 … 2350 … 5000 >")
+        self.assertEqual(phone.clicks(1, 2500), 3)
+
+    def test_reading_is_the_default(self):
+        phone = Pager(Total.exactly(5000), WIDTHS, 375)
+        self.assertEqual(str(phone.layout(2347)), "< 1 … 2346 [2347] 2348 … 5000 >")
+
+    def test_halving_links(self):
+        self.assertEqual(PAGER.halving_links(1), HalvingLinks(back=None, forward=3000))
+        self.assertEqual(PAGER.halving_links(2300), HalvingLinks(back=2250, forward=2400))
+        self.assertRaises(NoSuchPage, PAGER.halving_links, 5001)
+
+    def test_seeking_room(self):
+        rooms = [seeking_room(WIDTHS, pages) for pages in (0, 5000, 1_000_000)]
+        self.assertEqual(rooms, [272, 344, 416])
