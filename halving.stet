@@ -1,27 +1,52 @@
 // Splits a list in two at a round page, and each part again, until every page has had its turn.
 
-import ./measures { Page }
+part proofs/halving
+
+import ./measures { Page, max_digits }
 
 // Returns the roundest page between two others. Of several, it's the nearest to halfway, and on a
 // tie the lower.
 pub fn midpoint(lower: Page, upper: Page) -> Page? {
+  claim never panics
+  claim terminates
+  claim if result is some(page) {
+    lower < page < upper and is_midpoint(page, lower, upper)
+  } else {
+    upper - lower < 2
+  }
+
   if upper - lower < 2 { return none }
 
   // Some multiple of the unit is between the two pages, so the one that's nearest to halfway is.
-  unit = roundest_unit(lower, upper)
-  (lower + upper + unit - 1) / (2 * unit) * unit
+  zeros = most_zeros(lower, upper)
+  unit = 10.pow(zeros)
+  page = (lower + upper + unit - 1) / (2 * unit) * unit
+  proof nearest_roundest_page_is_the_midpoint(page, lower, upper, zeros)
+  page
 }
 
-// Returns the highest power of ten that has a multiple between the two pages.
-fn roundest_unit(lower: Page, upper: Page) -> Page {
-  var unit = 1, below = lower, last = upper - 1
+// Returns the most trailing zeros that a page between these two has.
+fn most_zeros(lower: Page, upper: Page) -> Size {
+  proved require upper - lower >= 2
+  claim result < max_digits
+  claim round_pages(lower, upper, result) > 0 and round_pages(lower, upper, result + 1) == 0
+
+  var zeros = 0, below: Int = lower, last = upper - 1
   while below / 10 < last / 10 {
-    unit *= 10
+    invariant 0 <= zeros < max_digits and 0 <= below < last
+    invariant below == lower / 10.power(zeros) and last == (upper - 1) / 10.power(zeros)
+    decreases last
+
+    proof dropping_one_more_digit(lower, zeros)
+    proof dropping_one_more_digit(upper - 1, zeros)
+    zeros += 1
     below /= 10
     last /= 10
   }
 
-  unit
+  proof dropping_one_more_digit(lower, zeros)
+  proof dropping_one_more_digit(upper - 1, zeros)
+  zeros
 }
 
 // The two pages that a page is the midpoint of. For either end of the list, they're its two ends.
@@ -29,8 +54,26 @@ pub data Bounds { lower: Page, upper: Page }
 
 // Returns a page's bounds in a list of `last` pages. It takes at most four passes for each digit.
 pub fn bounds_of(page: Page, last: Page) -> Bounds {
+  claim never panics
+  claim terminates
+  claim result == bounds_within(page, 1, last)
+  claim if 1 < page < last {
+    is_midpoint(page, result.lower, result.upper) and result.upper <= last
+  } else {
+    result.lower == 1 and result.upper == last
+  }
+
   var lower: Page = 1, upper = last
   while lower < page < upper and midpoint(lower, upper) is some(middle) and middle != page {
+    invariant bounds_within(page, lower, upper) == bounds_within(page, 1, last)
+    invariant if 1 < page < last {
+      lower < page < upper <= last
+    } else {
+      lower == 1 and upper == last
+    }
+
+    decreases upper - lower
+
     if page < middle { upper = middle } else { lower = middle }
   }
 
@@ -47,4 +90,43 @@ pub data HalvingLinks {
 
 pub fn Bounds.links_from(self, page: Page) -> HalvingLinks {
   HalvingLinks { back: midpoint(@lower, page), forward: midpoint(page, @upper) }
+}
+
+// The page outranks every other that's between the two.
+pub spec fn is_midpoint(page: Int, lower: Int, upper: Int) -> Bool {
+  opaque
+
+  lower < page < upper
+    and every other in lower + 1..upper { other == page or outranks(page, other, lower + upper) }
+}
+
+// The rounder page wins, then the one that's nearer to halfway, and then the lower.
+spec fn outranks(page: Int, other: Int, twice_halfway: Int) -> Bool {
+  (distance, other_distance) = ((2 * page - twice_halfway).abs(), (2 * other - twice_halfway).abs())
+  if trailing_zeros(page) != trailing_zeros(other) {
+    trailing_zeros(page) > trailing_zeros(other)
+  } else {
+    distance < other_distance or (distance == other_distance and page < other)
+  }
+}
+
+spec fn trailing_zeros(number: Int) -> Int {
+  claim result >= 0
+
+  if number > 0 and number % 10 == 0 { trailing_zeros(number / 10) + 1 } else { 0 }
+}
+
+// Splits a stretch at its midpoint, and then the part that has the page, until the page's turn.
+pub spec fn bounds_within(page: Page, lower: Page, upper: Page) -> Bounds {
+  decreases upper - lower
+
+  middle = midpoint(lower, upper) else return Bounds { lower, upper }
+  if lower < page < middle { return bounds_within(page, lower, middle) }
+  if middle < page < upper { return bounds_within(page, middle, upper) }
+  Bounds { lower, upper }
+}
+
+pub spec fn halving_links_of(page: Page, last: Page) -> HalvingLinks {
+  bounds = bounds_within(page, 1, last)
+  HalvingLinks { back: midpoint(bounds.lower, page), forward: midpoint(page, bounds.upper) }
 }

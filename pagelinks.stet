@@ -73,6 +73,9 @@ export fn Pager.layout(self, current: Int) -> Row fails NoSuchPage {
 export fn Pager.halving_links(self, current: Int) -> HalvingLinks fails NoSuchPage {
   claim fails == not @total.allows(current)
   claim if fails NoSuchPage(failure) { failure.number == current }
+  claim if succeeds {
+    result == halving.halving_links_of(current, @total.place_of(current).furthest)
+  }
 
   place = @total.place_of(@total.checked_page(current))
   bounds_of(place.current, place.furthest).links_from(place.current)
