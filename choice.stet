@@ -2,7 +2,7 @@
 
 part choice_rules, proofs/choice
 
-import ./halving { bounds_of }
+import ./halving { bounds_of, bounds_within, halving_links_of, is_link_or_bound }
 import ./jumps {
   Stride, is_jump, is_nearest_multiple, is_round, jump_back, jump_forward,
   nearest_multiple_is_a_jump, strides,
@@ -28,7 +28,7 @@ pub fn choose_labels(place: Place, widths: Widths, room: Size, is_seeking: Bool)
   claim markers_save_room(result, widths) and markers_are_apart(result)
   claim is_open_only_if_unknown(result, place)
   claim has_no_needless_gap(result, widths, room) and has_all_that_fit(result, place, widths, room)
-  claim keeps_priorities(result, place, widths, room)
+  claim suits_its_kind(result, place, widths, room, is_seeking)
   claim if Label.current(place.current).advance(widths) <= room {
     room_used(result, widths) <= room
   }
@@ -45,15 +45,20 @@ fn fill(edit strip: Strip, is_seeking: Bool) {
   claim strip.grew_from(old strip)
   claim has_no_needless_gap(strip.labels, strip.widths, strip.room)
   claim has_all_that_fit(strip.labels, strip.place, strip.widths, strip.room)
-  claim keeps_priorities(strip.labels, strip.place, strip.widths, strip.room)
+  claim suits_its_kind(strip.labels, strip.place, strip.widths, strip.room, is_seeking)
 
   ranked = strides(strip.place.furthest)
   var neighbors = Neighbors { first: strip.place.current, last: strip.place.current }
 
   // Far pages come first, since the buttons already lead to the nearest neighbors.
   if is_seeking { offer_ends_and_halves(edit strip) } else { offer_ends(edit strip) }
+  spec with_far_pages = strip
   offer_links(edit strip, edit neighbors, ranked)
   strip.fill_single_gaps()
+
+  proof if is_seeking {
+    seeking_rules_outlast_later_links(with_far_pages, strip, neighbors)
+  }
 
   proof no_neighbor_fits(neighbors, strip)
   proof no_jump_fits(ranked, strip)
@@ -85,6 +90,12 @@ fn offer_ends(edit strip: Strip) {
 
 // Offers the ways down to a page, and then the bounds, by which a reader can climb back out.
 fn offer_ends_and_halves(edit strip: Strip) {
+  proved require strip.is_bare()
+  claim strip.grew_from(old strip)
+  claim strip.is_done_with(1) and strip.is_done_with(strip.place.furthest)
+  claim is_done_with_halves(strip)
+  claim keeps_seeking_order(strip.labels, strip.place, strip.widths, strip.room)
+
   bounds = bounds_of(strip.place.current, strip.place.furthest)
   links = bounds.links_from(strip.place.current)
   strip.offer(1)
@@ -97,6 +108,15 @@ fn offer_ends_and_halves(edit strip: Strip) {
 
 // A page that a button reaches waits for its turn as a neighbor.
 fn offer_beyond_buttons(edit strip: Strip, wanted: Page?) {
+  spec far = room_for_far_link(old strip.place.furthest, old strip.widths)
+
+  proved require if wanted is some(page) { page <= strip.place.furthest }
+  claim strip.grew_from(old strip) and is_done_or_adjacent(strip, wanted)
+  claim strip.used <= old strip.used + if wanted is none { 0 } else { far }
+  claim if old strip.used + far <= strip.room {
+    is_in_reach(strip.labels, wanted, strip.place.current)
+  }
+
   if wanted is some(page) and (page - strip.place.current).abs() > 1 { strip.offer(page) }
 }
 

@@ -23,7 +23,7 @@ pub spec fn is_next_neighbor(page: Int, labels: [Label], current: Page) -> Bool 
   every between in min(page, current) + 1..max(page, current) { is_shown(labels, between) }
 }
 
-// The ends get the room first, and the neighbors and jumps share the rest.
+// In a reading row, the ends get the room first, and the neighbors and jumps share the rest.
 pub spec fn keeps_priorities(labels: [Label], place: Place, widths: Widths, room: Int) -> Bool {
   opaque
 
@@ -79,4 +79,57 @@ pub spec fn room_for_ends(place: Place, widths: Widths) -> Int {
 spec fn room_for_pairs(neighbors: Int, jumps: Int, place: Place, widths: Widths) -> Int {
   link = widths.widest_of_all_links(place.furthest) + widths.spacing
   2 * neighbors * link + 2 * jumps * (link + widths.gap + widths.spacing)
+}
+
+// What a row promises about who gets the room first depends on its kind.
+pub spec fn suits_its_kind(
+  labels: [Label],
+  place: Place,
+  widths: Widths,
+  room: Int,
+  is_seeking: Bool,
+) -> Bool {
+  if is_seeking {
+    has_halves_that_fit(labels, place, widths, room)
+      and keeps_seeking_order(labels, place, widths, room)
+  } else {
+    keeps_priorities(labels, place, widths, room)
+  }
+}
+
+// No halving link or bound is left out if a link to it would fit.
+pub spec fn has_halves_that_fit(labels: [Label], place: Place, widths: Widths, room: Int) -> Bool {
+  opaque
+
+  every page in 1..=place.furthest {
+    if is_link_or_bound(page, place.current, place.furthest) {
+      is_shown_if_it_fits(labels, page, widths, room)
+    }
+  }
+}
+
+// Each page that a seeking row wants is there if the room is sure to hold it and those before it.
+pub spec fn keeps_seeking_order(labels: [Label], place: Place, widths: Widths, room: Int) -> Bool {
+  opaque
+
+  (current, furthest) = (place.current, place.furthest)
+  (links, bounds) = (halving_links_of(current, furthest), bounds_within(current, 1, furthest))
+  spare = room - room_to_start(place, widths) - Label.link(1).advance(widths)
+  far = room_for_far_link(furthest, widths)
+  (if spare >= 0 { is_shown(labels, 1) })
+    and (if spare >= far { is_in_reach(labels, links.forward, current) })
+    and (if spare >= 2 * far { is_in_reach(labels, links.back, current) })
+    and (if spare >= 3 * far or (spare >= 2 * far and current == 1) { is_shown(labels, furthest) })
+    and (if spare >= 4 * far { is_in_reach(labels, bounds.upper, current) })
+    and if spare >= 5 * far { is_in_reach(labels, bounds.lower, current) }
+}
+
+// If there's such a page, it's shown or a button reaches it.
+pub spec fn is_in_reach(labels: [Label], wanted: Page?, current: Page) -> Bool {
+  if wanted is some(page) { (page - current).abs() <= 1 or is_shown(labels, page) }
+}
+
+// Enough room for any one link, and for the marker that it may add.
+pub spec fn room_for_far_link(last: Page, widths: Widths) -> Int {
+  widths.widest_of_all_links(last) + widths.gap + 2 * widths.spacing
 }

@@ -119,6 +119,7 @@ spec fn trailing_zeros(number: Int) -> Int {
 // Splits a stretch at its midpoint, and then the part that has the page, until the page's turn.
 pub spec fn bounds_within(page: Page, lower: Page, upper: Page) -> Bounds {
   decreases upper - lower
+  claim lower <= result.lower <= max(lower, page) and min(page, upper) <= result.upper <= upper
 
   middle = midpoint(lower, upper) else return Bounds { lower, upper }
   if lower < page < middle { return bounds_within(page, lower, middle) }
@@ -129,4 +130,10 @@ pub spec fn bounds_within(page: Page, lower: Page, upper: Page) -> Bounds {
 pub spec fn halving_links_of(page: Page, last: Page) -> HalvingLinks {
   bounds = bounds_within(page, 1, last)
   HalvingLinks { back: midpoint(bounds.lower, page), forward: midpoint(page, bounds.upper) }
+}
+
+// Whether `other` is one of this page's halving links or bounds.
+pub spec fn is_link_or_bound(other: Page, page: Page, last: Page) -> Bool {
+  (links, bounds) = (halving_links_of(page, last), bounds_within(page, 1, last))
+  links.back == other or links.forward == other or bounds.lower == other or bounds.upper == other
 }

@@ -8,8 +8,8 @@ must not panic
 must terminate
 
 import ./choice {
-  all_labels, all_labels_take_their_room, choose_labels, has_all_that_fit, keeps_priorities,
-  room_for_all,
+  all_labels, all_labels_take_their_room, choose_labels, has_all_that_fit, room_for_all,
+  suits_its_kind,
 }
 import ./halving { bounds_of }
 import ./label
@@ -93,6 +93,8 @@ export fn least_room(widths: Widths, last: PageCount) -> Int {
 // Returns the room for `< 1 … a … [p] … b … >`, in a list of `last` pages. With at least this
 // much, seeking rows put those pages at most 4 clicks apart for each digit of `last`, plus one.
 export fn seeking_room(widths: Widths, last: PageCount) -> Int {
+  claim never panics
+
   links = widths.link(1) + 3 * widths.widest_link(Total.exactly(last).known_pages())
   widths.previous + links + widths.current_extra + 4 * widths.gap + 9 * widths.spacing + widths.next
 }
@@ -114,7 +116,13 @@ fn Pager.row_at(self, current: Page) -> Row {
     row.room_for_labels(@widths, max(@room, result.width)),
   )
   claim has_all_that_fit(result.labels(), here, @widths, row.room_for_labels(@widths, @room))
-  claim keeps_priorities(result.labels(), here, @widths, row.room_for_labels(@widths, @room))
+  claim suits_its_kind(
+    result.labels(),
+    here,
+    @widths,
+    row.room_for_labels(@widths, @room),
+    @is_seeking,
+  )
   claim label.room_used(result.labels(), @widths) <= row.room_for_labels(@widths, result.width)
   claim every item in result.items { item.width == item.label.width(@widths) }
   claim result.previous.width == @widths.previous and result.next.width == @widths.next

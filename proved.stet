@@ -1,14 +1,15 @@
 // The package's rules, stated about the rows that a caller gets. This file is only here for its
 // proofs. `layout` itself claims that it returns a row for every page of the list.
 
-import ./choice { each_stride_gets_its_turn, is_next_neighbor, room_for_ends }
+import ./choice { each_stride_gets_its_turn, is_in_reach, is_next_neighbor, room_for_ends }
+import ./halving { bounds_within, is_link_or_bound }
 import ./jumps { is_jump, is_nearest_multiple, strides }
 import ./label {
   Label, is_shown, is_shown_if_it_fits, markers_are_apart, room_beside, room_used,
   unbroken_labels_increase,
 }
 import ./measures { room_for_links }
-import ./pagelinks { Page, PageCount, Pager, Row, Total, Widths, least_room }
+import ./pagelinks { Page, PageCount, Pager, Row, Total, Widths, least_room, seeking_room }
 import ./row { room_for_labels }
 import ./strip { Place }
 
@@ -241,8 +242,9 @@ pub proof fn no_jump_is_hidden_that_would_fit(pager: Pager, current: Page, page:
   if pager.layout(current) returns row { items_fit_as_labels_do(row, page, pager) }
 }
 
-// If the room would hold `< 1 … [57] … 99 >`, nothing else takes it from the two ends.
+// If the room would hold `< 1 … [57] … 99 >`, nothing in a reading row takes it from the two ends.
 pub proof fn ends_come_first(pager: Pager, current: Page) {
+  require not pager.is_seeking
   require room_after_ends(pager, current) >= 0
 
   claim if pager.layout(current) returns row {
@@ -255,6 +257,7 @@ pub proof fn nearest_neighbors_come_next(pager: Pager, current: Page, page: Page
   spec last = last_known(pager.total, current)
   spec link = pager.widths.widest_of_all_links(last) + pager.widths.spacing
 
+  require not pager.is_seeking
   require room_after_ends(pager, current) >= 2 * link
   require page <= last, (page - current).abs() == 1
 
@@ -269,6 +272,7 @@ pub proof fn jumps_and_neighbors_take_turns(pager: Pager, current: Page, rank: S
   spec marker = pager.widths.gap + pager.widths.spacing
   spec neighbors = rank / 3 + 1
 
+  require not pager.is_seeking
   require room_after_ends(pager, current) >= 2 * neighbors * link + 2 * (rank + 1) * (link + marker)
   require page <= last
 
@@ -285,6 +289,50 @@ pub proof fn jumps_and_neighbors_take_turns(pager: Pager, current: Page, rank: S
     room = room_for_labels(pager.widths, pager.room)
     each_stride_gets_its_turn(row.labels(), place, pager.widths, room, rank, page)
   }
+}
+
+pub proof fn no_halving_link_or_bound_is_hidden_that_would_fit(
+  pager: Pager,
+  current: Page,
+  page: Page,
+) {
+  require pager.is_seeking, is_link_or_bound(page, current, last_known(pager.total, current))
+
+  claim if pager.layout(current) returns row { not hides_needlessly(row, page, pager) }
+
+  if pager.layout(current) returns row {
+    prove page <= last_known(pager.total, current)
+    items_fit_as_labels_do(row, page, pager)
+  }
+}
+
+// The seeking room holds page 1 and both halving links. Room for one more link and its marker
+// brings the last known page, then the upper bound, and then the lower.
+pub proof fn seeking_row_spends_its_room_in_order(pager: Pager, current: Page) {
+  spec widths = pager.widths
+  spec last = last_known(pager.total, current)
+  spec bounds = bounds_within(current, 1, last)
+  spec spare = pager.room - seeking_room(widths, last)
+  spec far = widths.widest_of_all_links(last) + widths.gap + 2 * widths.spacing
+
+  require pager.is_seeking
+
+  claim if pager.layout(current) returns row and pager.halving_links(current) returns links {
+    (if spare >= -2 * far { is_shown(row.labels(), 1) })
+      and (if spare >= -far { is_in_reach(row.labels(), links.forward, current) })
+      and (if spare >= 0 { is_in_reach(row.labels(), links.back, current) })
+      and (if spare >= far { is_shown(row.labels(), last) })
+      and (if spare >= 2 * far { is_in_reach(row.labels(), bounds.upper, current) })
+      and if spare >= 3 * far { is_in_reach(row.labels(), bounds.lower, current) }
+  }
+}
+
+// The rule above would hold of any row if `seeking_room` could be larger than it has to be.
+pub proof fn seeking_room_is_what_its_row_needs(widths: Widths, pages: PageCount) {
+  spec widest = widths.widest_of_all_links(last_known(:exactly(pages), 1))
+  spec items = widths.link(1) + widest + (widest + widths.current_extra) + widest + 4 * widths.gap
+
+  claim seeking_room(widths, pages) == widths.previous + items + widths.next + 9 * widths.spacing
 }
 
 // `clicks` claims that its count is the fewest steps of `is_one_click`. Those are the real clicks.

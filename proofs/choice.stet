@@ -7,6 +7,20 @@ spec fn is_done_with_jumps(strip: Strip, stride: Stride) -> Bool {
     and strip.is_done_with(jump_back(strip.place.current, stride))
 }
 
+spec fn is_done_with_halves(strip: Strip) -> Bool {
+  every page in 1..=strip.place.furthest {
+    if is_link_or_bound(page, strip.place.current, strip.place.furthest) {
+      is_done_or_adjacent(strip, page)
+    }
+  }
+}
+
+spec fn is_done_or_adjacent(strip: Strip, wanted: Page?) -> Bool {
+  if wanted is some(page) {
+    (page - strip.place.current).abs() <= 1 or strip.is_done_with(page)
+  }
+}
+
 // The run goes this far on each side, or else to the end of the known pages.
 spec fn Neighbors.reach(self, distance: Int, place: Place) -> Bool {
   @first <= max(place.current - distance, 1)
@@ -75,6 +89,18 @@ proof fn no_jump_fits(ranked: [Stride], strip: Strip) {
   } by {
     nearest_multiple_is_a_jump(page, stride, place.current)
   }
+}
+
+// A halving link or a bound that was passed over has had its turn as a neighbor.
+proof fn seeking_rules_outlast_later_links(before: Strip, after: Strip, neighbors: Neighbors) {
+  require after.grew_from(before), neighbors.are_shown(after), neighbors.is_stuck(after)
+  require is_done_with_halves(before)
+  require keeps_seeking_order(before.labels, before.place, before.widths, before.room)
+
+  claim has_halves_that_fit(after.labels, after.place, after.widths, after.room)
+  claim keeps_seeking_order(after.labels, after.place, after.widths, after.room)
+
+  done_pages_are_shown_if_they_fit(after)
 }
 
 pub proof fn each_stride_gets_its_turn(
