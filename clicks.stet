@@ -23,6 +23,10 @@ export fn Pager.clicks(self, from: Int, to: Int, max_rows: Size? = none) -> Int
     (fails SearchTooLong) == (max_rows is some(limit) and @rows_needed(from, to) > limit)
   }
 
+  claim if succeeds and @has_room_to_seek() and max(from, to) <= @total.known_pages() {
+    result <= 4 * measures.digit_count(@total.known_pages()) + 1
+  }
+
   claim if fails NoSuchPage(failure) {
     failure.number == if @total.allows(from) { to } else { from }
   }
@@ -36,6 +40,11 @@ export fn Pager.clicks(self, from: Int, to: Int, max_rows: Size? = none) -> Int
   // Only the next button goes past the pages that are known, so that stretch needs no search.
   edge = min(goal, @total.place_of(start).furthest)
   proof fewest_clicks_by_way_of_the_edge(self, start, edge, goal)
+  proof if @has_room_to_seek() and max(start, goal) <= @total.known_pages() {
+    seeking_takes_few_clicks(self, start, goal)
+    fewest_clicks_is_the_least(self, start, goal)
+  }
+
   @search(start, edge, max_rows) + (goal - edge)
 }
 
@@ -119,6 +128,15 @@ fn Pager.targets_of(self, page: Page) -> List<Page> {
   claim Pager.row_at.calls.size == 1
 
   @row_at(page).targets()
+}
+
+// The rows are for seeking, and have the seeking room for the pages that the total gives. No row
+// panics or runs forever, so the last part only supposes that there's the memory for one.
+pub spec fn Pager.has_room_to_seek(self) -> Bool {
+  last = @total.known_pages()
+  @is_seeking
+    and @room >= seeking_room(@widths, last)
+    and every page in 1..=last { @row_at(page) returns _ }
 }
 
 // A button or a link leads from one page to the other.

@@ -2,7 +2,7 @@
 
 part proofs/halving
 
-import ./measures { Page, max_digits }
+import ./measures { Page, digit_count, max_digits }
 
 // Returns the roundest page between two others. Of several, it's the nearest to halfway, and on a
 // tie the lower.
@@ -125,6 +125,17 @@ pub spec fn bounds_within(page: Page, lower: Page, upper: Page) -> Bounds {
   if lower < page < middle { return bounds_within(page, lower, middle) }
   if middle < page < upper { return bounds_within(page, middle, upper) }
   Bounds { lower, upper }
+}
+
+// How many splits of a stretch come before the page's own.
+pub spec fn depth_within(page: Page, lower: Page, upper: Page) -> Int {
+  decreases upper - lower
+  claim result >= 0
+
+  middle = midpoint(lower, upper) else return 0
+  if lower < page < middle { return depth_within(page, lower, middle) + 1 }
+  if middle < page < upper { return depth_within(page, middle, upper) + 1 }
+  0
 }
 
 pub spec fn halving_links_of(page: Page, last: Page) -> HalvingLinks {

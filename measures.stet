@@ -176,7 +176,7 @@ spec fn Widths.digits_width(self, number: Int) -> Int {
   if number <= 0 { 0 } else { @digits_width(number / 10) + @digits[number % 10] }
 }
 
-spec fn digit_count(number: Int) -> Int {
+pub spec fn digit_count(number: Int) -> Int {
   claim result >= 0
 
   if number <= 0 { 0 } else { digit_count(number / 10) + 1 }

@@ -2,7 +2,7 @@
 
 pub module
 
-part clicks, proofs/clicks
+part clicks, proofs/clicks, proofs/seeking
 
 must not panic
 must terminate
@@ -11,7 +11,7 @@ import ./choice {
   all_labels, all_labels_take_their_room, choose_labels, has_all_that_fit, room_for_all,
   suits_its_kind,
 }
-import ./halving { bounds_of }
+import ./halving { bounds_of, bounds_within, depth_within, four_splits_settle_each_digit, midpoint }
 import ./label
 import ./measures
 import ./row

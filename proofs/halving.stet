@@ -49,3 +49,82 @@ proof fn nearest_roundest_page_is_the_midpoint(page: Int, lower: Page, upper: Pa
     prove other % unit != 0 or other == page or (other - page).abs() >= unit by { cases zeros }
   }
 }
+
+pub proof fn four_splits_settle_each_digit(page: Page, last: Page) {
+  spec digits = digit_count(last)
+
+  require 1 < page < last
+
+  claim depth_within(page, 1, last) < 4 * digits
+
+  digits_bound_a_number(last)
+  prove round_pages(1, last, digits) == 0 and round_pages(1, last, digits - 1) < 16 by {
+    cases digits
+  }
+
+  splits_use_up_round_pages(page, 1, last, digits - 1, 4)
+}
+
+proof fn digits_bound_a_number(number: Page) {
+  decreases number
+  claim 1 <= digit_count(number) <= max_digits
+  claim 10.power(digit_count(number) - 1) <= number < 10.power(digit_count(number))
+
+  if number >= 10 { digits_bound_a_number(number / 10) }
+}
+
+// A stretch has at most nine of its roundest pages, and each split leaves at most half of those.
+// So they're gone after four splits, and the pages with one zero less have their turn.
+proof fn splits_use_up_round_pages(
+  page: Page,
+  lower: Page,
+  upper: Page,
+  zeros: Size,
+  splits: Size,
+) {
+  require lower < page < upper, zeros < max_digits, splits <= 4
+  require round_pages(lower, upper, zeros + 1) == 0, round_pages(lower, upper, zeros) < 1 << splits
+  decreases (zeros, splits)
+  claim depth_within(page, lower, upper) < 4 * zeros + splits
+
+  prove round_pages(lower, upper, zeros) >= 0 by { cases zeros }
+
+  if round_pages(lower, upper, zeros) == 0 {
+    prove zeros > 0
+    prove round_pages(lower, upper, zeros - 1) <= 9 by { cases zeros }
+    splits_use_up_round_pages(page, lower, upper, zeros - 1, 4)
+  } else if midpoint(lower, upper) is some(middle) {
+    split_halves_the_round_pages(lower, middle, upper, zeros)
+    prove splits > 0
+    if page < middle {
+      splits_use_up_round_pages(page, lower, middle, zeros, splits - 1)
+    }
+
+    if page > middle {
+      splits_use_up_round_pages(page, middle, upper, zeros, splits - 1)
+    }
+  }
+}
+
+proof fn split_halves_the_round_pages(lower: Page, middle: Page, upper: Page, zeros: Size) {
+  spec unit = 10.power(zeros)
+  spec count = round_pages(lower, upper, zeros)
+
+  require is_midpoint(middle, lower, upper), zeros < max_digits
+  require count > 0, round_pages(lower, upper, zeros + 1) == 0
+
+  claim round_pages(lower, middle, zeros + 1) == 0 and round_pages(middle, upper, zeros + 1) == 0
+  claim 2 * round_pages(lower, middle, zeros) <= count
+  claim 2 * round_pages(middle, upper, zeros) <= count
+
+  nearest = (lower + upper + unit - 1) / (2 * unit) * unit
+  nearest_roundest_page_is_the_midpoint(nearest, lower, upper, zeros)
+  prove middle == nearest
+  prove round_pages(lower, middle, zeros + 1) == 0
+      and round_pages(middle, upper, zeros + 1) == 0 by {
+    cases zeros
+  }
+
+  prove 2 * round_pages(lower, middle, zeros) <= count by { cases zeros }
+  prove 2 * round_pages(middle, upper, zeros) <= count by { cases zeros }
+}

@@ -1,0 +1,83 @@
+// Why seeking rows take few clicks: a reader can go to page 1, and then follow the halving links.
+
+part of pagelinks
+
+proof fn seeking_takes_few_clicks(pager: Pager, from: Page, to: Page) {
+  spec last = pager.total.known_pages()
+
+  require pager.has_room_to_seek(), from <= last, to <= last
+
+  claim pager.fewest_clicks(from, to) <= 4 * measures.digit_count(last) + 1
+
+  fewest_clicks_is_the_least(pager, from, to)
+  seeking_room_holds_the_way_down(pager, from)
+  seeking_room_holds_the_way_down(pager, 1)
+  prove pager.is_within(from, from, 0)
+  prove pager.is_within(from, 1, 1)
+  prove measures.digit_count(last) >= 1
+  if to == last { prove pager.is_within(from, to, 2) }
+  if 1 < to < last and midpoint(1, last) is some(middle) {
+    prove pager.is_one_click(1, middle)
+    prove pager.is_within(from, middle, 2)
+    halving_links_get_there(pager, from, to, 1, middle, last, 2)
+    four_splits_settle_each_digit(to, last)
+  }
+}
+
+// The reader is on the midpoint of a stretch that the splitting comes to, and `to` is inside it.
+proof fn halving_links_get_there(
+  pager: Pager,
+  from: Page,
+  to: Page,
+  lower: Page,
+  middle: Page,
+  upper: Page,
+  clicks: Int,
+) {
+  spec last = pager.total.known_pages()
+
+  require pager.has_room_to_seek(), lower < to < upper <= last, midpoint(lower, upper) == middle
+  require every page in lower + 1..upper {
+    bounds_within(page, 1, last) == bounds_within(page, lower, upper)
+  }
+
+  require clicks >= 0, pager.is_within(from, middle, clicks)
+  decreases upper - lower
+
+  claim pager.is_within(from, to, clicks + depth_within(to, lower, upper))
+
+  seeking_room_holds_the_way_down(pager, middle)
+  prove bounds_within(middle, 1, last) == halving.Bounds { lower, upper }
+  if to < middle and midpoint(lower, middle) is some(back) {
+    prove pager.is_one_click(middle, back)
+    halving_links_get_there(pager, from, to, lower, back, middle, clicks + 1)
+  }
+
+  if to > middle and midpoint(middle, upper) is some(forward) {
+    prove pager.is_one_click(middle, forward)
+    halving_links_get_there(pager, from, to, middle, forward, upper, clicks + 1)
+  }
+}
+
+proof fn seeking_room_holds_the_way_down(pager: Pager, page: Page) {
+  spec last = pager.total.known_pages()
+  spec links = halving.halving_links_of(page, last)
+
+  require pager.has_room_to_seek(), page <= last
+
+  claim page == 1 or pager.is_one_click(page, 1)
+  claim if links.back is some(back) { pager.is_one_click(page, back) }
+  claim if links.forward is some(forward) { pager.is_one_click(page, forward) }
+  claim if page == 1 and last > 1 { pager.is_one_click(page, last) }
+
+  prove pager.row_at(page) returns _
+  if pager.row_at(page) returns shown {
+    prove label.is_shown(shown.labels(), 1)
+    prove choice.is_in_reach(shown.labels(), links.back, page)
+    prove choice.is_in_reach(shown.labels(), links.forward, page)
+    prove if page == 1 { label.is_shown(shown.labels(), last) }
+    prove every other in 1..=last {
+      if other != page and label.is_shown(shown.labels(), other) { pager.is_one_click(page, other) }
+    }
+  }
+}
