@@ -37,15 +37,12 @@ fn most_zeros(lower: Page, upper: Page) -> Size {
     invariant below == lower / 10.power(zeros) and last == (upper - 1) / 10.power(zeros)
     decreases last
 
-    proof dropping_one_more_digit(lower, zeros)
-    proof dropping_one_more_digit(upper - 1, zeros)
     zeros += 1
     below /= 10
     last /= 10
   }
 
   proof dropping_one_more_digit(lower, zeros)
-  proof dropping_one_more_digit(upper - 1, zeros)
   zeros
 }
 

@@ -10,7 +10,7 @@ spec fn round_pages(lower: Int, upper: Int, zeros: Int) -> Int {
 proof fn dropping_one_more_digit(number: Page, zeros: Int) {
   require 0 <= zeros < max_digits
 
-  claim number / 10.power(zeros) / 10 == number / 10.power(zeros + 1) by { cases zeros }
+  claim number / 10.power(zeros) / 10 == number / 10.power(zeros + 1)
   claim if zeros + 1 == max_digits { number / 10.power(zeros + 1) == 0 }
 }
 
@@ -19,14 +19,7 @@ proof fn zeros_mean_a_multiple(number: Int, zeros: Int) {
   decreases zeros
   claim (trailing_zeros(number) >= zeros) == (number % 10.power(zeros) == 0)
 
-  if zeros > 0 {
-    prove (number % 10.power(zeros) == 0)
-        == (number % 10 == 0 and number / 10 % 10.power(zeros - 1) == 0) by {
-      cases zeros
-    }
-
-    if number % 10 == 0 { zeros_mean_a_multiple(number / 10, zeros - 1) }
-  }
+  if zeros > 0 and number % 10 == 0 { zeros_mean_a_multiple(number / 10, zeros - 1) }
 }
 
 proof fn nearest_roundest_page_is_the_midpoint(page: Int, lower: Page, upper: Page, zeros: Size) {
@@ -37,16 +30,14 @@ proof fn nearest_roundest_page_is_the_midpoint(page: Int, lower: Page, upper: Pa
 
   claim lower < page < upper and is_midpoint(page, lower, upper)
 
-  prove lower < page < upper and page % unit == 0 by { cases zeros }
-  prove lower + upper - unit <= 2 * page < lower + upper + unit by { cases zeros }
+  prove lower < page < upper and page % unit == 0
+  prove lower + upper - unit <= 2 * page < lower + upper + unit
   zeros_mean_a_multiple(page, zeros)
   prove every other in lower + 1..upper {
     other == page or outranks(page, other, lower + upper)
   } by {
     zeros_mean_a_multiple(other, zeros)
     zeros_mean_a_multiple(other, zeros + 1)
-    prove other % 10.power(zeros + 1) != 0 by { cases zeros }
-    prove other % unit != 0 or other == page or (other - page).abs() >= unit by { cases zeros }
   }
 }
 
@@ -58,10 +49,6 @@ pub proof fn four_splits_settle_each_digit(page: Page, last: Page) {
   claim depth_within(page, 1, last) < 4 * digits
 
   digits_bound_a_number(last)
-  prove round_pages(1, last, digits) == 0 and round_pages(1, last, digits - 1) < 16 by {
-    cases digits
-  }
-
   splits_use_up_round_pages(page, 1, last, digits - 1, 4)
 }
 
@@ -87,15 +74,12 @@ proof fn splits_use_up_round_pages(
   decreases (zeros, splits)
   claim depth_within(page, lower, upper) < 4 * zeros + splits
 
-  prove round_pages(lower, upper, zeros) >= 0 by { cases zeros }
-
   if round_pages(lower, upper, zeros) == 0 {
-    prove zeros > 0
+    // A tenth would have one more zero.
     prove round_pages(lower, upper, zeros - 1) <= 9 by { cases zeros }
     splits_use_up_round_pages(page, lower, upper, zeros - 1, 4)
   } else if midpoint(lower, upper) is some(middle) {
     split_halves_the_round_pages(lower, middle, upper, zeros)
-    prove splits > 0
     if page < middle {
       splits_use_up_round_pages(page, lower, middle, zeros, splits - 1)
     }
@@ -120,11 +104,4 @@ proof fn split_halves_the_round_pages(lower: Page, middle: Page, upper: Page, ze
   nearest = (lower + upper + unit - 1) / (2 * unit) * unit
   nearest_roundest_page_is_the_midpoint(nearest, lower, upper, zeros)
   prove middle == nearest
-  prove round_pages(lower, middle, zeros + 1) == 0
-      and round_pages(middle, upper, zeros + 1) == 0 by {
-    cases zeros
-  }
-
-  prove 2 * round_pages(lower, middle, zeros) <= count by { cases zeros }
-  prove 2 * round_pages(middle, upper, zeros) <= count by { cases zeros }
 }

@@ -12,13 +12,11 @@ proof fn seeking_takes_few_clicks(pager: Pager, from: Page, to: Page) {
   fewest_clicks_is_the_least(pager, from, to)
   seeking_room_holds_the_way_down(pager, from)
   seeking_room_holds_the_way_down(pager, 1)
-  prove pager.is_within(from, from, 0)
+
+  // The first click is on page 1, whose row has the last page and the whole list's midpoint.
   prove pager.is_within(from, 1, 1)
-  prove measures.digit_count(last) >= 1
   if to == last { prove pager.is_within(from, to, 2) }
   if 1 < to < last and midpoint(1, last) is some(middle) {
-    prove pager.is_one_click(1, middle)
-    prove pager.is_within(from, middle, 2)
     halving_links_get_there(pager, from, to, 1, middle, last, 2)
     four_splits_settle_each_digit(to, last)
   }
@@ -47,14 +45,11 @@ proof fn halving_links_get_there(
   claim pager.is_within(from, to, clicks + depth_within(to, lower, upper))
 
   seeking_room_holds_the_way_down(pager, middle)
-  prove bounds_within(middle, 1, last) == halving.Bounds { lower, upper }
   if to < middle and midpoint(lower, middle) is some(back) {
-    prove pager.is_one_click(middle, back)
     halving_links_get_there(pager, from, to, lower, back, middle, clicks + 1)
   }
 
   if to > middle and midpoint(middle, upper) is some(forward) {
-    prove pager.is_one_click(middle, forward)
     halving_links_get_there(pager, from, to, middle, forward, upper, clicks + 1)
   }
 }
@@ -76,8 +71,5 @@ proof fn seeking_room_holds_the_way_down(pager: Pager, page: Page) {
     prove choice.is_in_reach(shown.labels(), links.back, page)
     prove choice.is_in_reach(shown.labels(), links.forward, page)
     prove if page == 1 { label.is_shown(shown.labels(), last) }
-    prove every other in 1..=last {
-      if other != page and label.is_shown(shown.labels(), other) { pager.is_one_click(page, other) }
-    }
   }
 }
