@@ -6,6 +6,8 @@ Chooses which page numbers and gaps a pager shows in a measured width. It spends
     <  1 … 90 … 98 99 [100] 101 102 … 110 … 200 … 1000 … 5000  >
     < 1 … 2300 … 2340 … 2346 [2347] 2348 … 2350 … 2400 … 5000  >
 
+Those rows are for reading. A pager can also lay out [rows for seeking](#reading-or-seeking) a far page on a narrow screen.
+
 ## Using it
 
 Add it to your project with `stet add PATH/TO/THIS/FOLDER ui/pagelinks`.
@@ -34,15 +36,17 @@ fn main() {
 }
 ```
 
-demo/main.stet draws rows in a terminal. For Python, build a wheel with `stet build --lib python pagelinks.stet -o dist/python`, and see hosts/python for the calls.
+demo/main.stet draws rows in a terminal. For Python, build a wheel with `stet build --lib python pagelinks.stet -o dist/python`, and see hosts/python for the calls. In Rust, where fields have no defaults, a `Pager { … }` has to give `is_seeking` too, which `Pager::with_defaults` does for you.
 
 | Call | What it returns |
 |-|-|
 | `pager.layout(current)` | The row: a `previous` button, the `items`, a `next` button and its `width`. A button with no `target` keeps its place. A gap says which pages it hides. |
 | `pager.clicks(from, to)` | The fewest clicks on those rows' links and buttons from one page to the other. The way back may differ. |
+| `pager.halving_links(current)` | The page's `back` and `forward` halving links, each a page or none, to highlight or bind keys to. The room and the kind of row don't matter, so the row may not show them. |
 | `least_room(widths, last)` | The room for both buttons and the widest current page, in a list of `last` pages. |
+| `seeking_room(widths, last)` | The room for `< 1 … a … [p] … b … >`, where a, p and b are as wide as the widest link in a list of `last` pages. |
 
-Pages run from 1 to 2^53 - 1. `layout` and `clicks` take any number, and fail with `NoSuchPage` if it's outside the list.
+Pages run from 1 to 2^53 - 1. `layout`, `clicks` and `halving_links` take any number, and fail with `NoSuchPage` if it's outside the list.
 
 **Widths.** Measure the digits 0 to 9, the gap marker and the two buttons. You can also give a link's `padding` and its `min_link` width, a `thousands_separator`, the `current_extra` that brackets or bold type add, and the `spacing` between things. `terminal_widths` suits rows like those above.
 
@@ -50,11 +54,36 @@ Pages run from 1 to 2^53 - 1. `layout` and `clicks` take any number, and fail wi
 
 **The room** includes the buttons, which sit at its edges with the rest centered between them. If an exact total's pages all fit, the row shrinks to them. If neither markers nor links can cover the other pages in that room, the current page stands alone. Below `least_room`, the row overflows so that the current page is still shown, and `row.width` is then above `room`.
 
-**Speed.** An ordinary row takes a few microseconds, though one of 100,000 links takes up to 3 s, and that grows with the square. `clicks` may lay out most of the list's rows, which takes about 10 ms for 5,000 pages, 4 s for a million, and a minute and 300 MB for ten million. Nothing limits that unless you pass `max_rows`, and then it fails with `SearchTooLong` where it would need more. It needs at most one row for each page that's fewer clicks away than `to`.
+**Speed.** An ordinary row of either kind takes a few microseconds, or about 10 in the longest list, though one of 100,000 links takes up to 3 s, and that grows with the square. `clicks` may lay out most of the list's rows, which takes about 10 ms for 5,000 pages, 4 s for a million, and a minute and 300 MB for ten million. Nothing limits that unless you pass `max_rows`, and then it fails with `SearchTooLong` where it would need more. It needs at most one row for each page that's fewer clicks away than `to`.
+
+## Reading or seeking
+
+Reading rows are the default. They keep the ends and the nearest neighbors in view, so choose them where people mostly go from one page to the next, or where the row is wide. Where people look for one far page on a narrow screen, as in a list that's sorted by name or date, write `Pager { total, widths, room, is_seeking: true }`. Each click then about halves the pages that are left to search. Here's the way to page 2500 of 5,000, in 30 columns:
+
+    < [1] 2 … 100 … 3000 … 5000  >
+    < 1 … 2000 … [3000] … 4000 … >
+    < 1 … 1000 … [2000] … 2500 … >
+    < 1 … 2200 … [2500] … 2700 … >
+
+The list is split at a round page near its middle, then each part at its own, and so on. A page's *bounds* are the ends of the part that it splits, and its *halving links* split the parts on each side of it. A seeking row spends its room on page 1, the forward and back halving links, the last known page, the upper and lower bounds, and then on neighbors and jumps. NOTES.md has the exact rules.
+
+These are the clicks from page 1, measured to every page of the list, with the pixel widths above or `terminal_widths`:
+
+| Pages | Room | Reading: average | Reading: most | Seeking: average | Seeking: most |
+|-:|-|-:|-:|-:|-:|
+| 5,000 | 343 pixels | 1,154 | 2,401 | 41 | 92 |
+| 5,000 | 344 pixels, the seeking room | 1,154 | 2,401 | 9.7 | 14 |
+| 5,000 | 375 pixels | 944 | 2,153 | 9.5 | 14 |
+| 5,000 | 640 pixels | 9.1 | 17 | 6.9 | 10 |
+| 5,000 | 30 columns, the seeking room | 1,154 | 2,401 | 9.7 | 14 |
+| 5,000 | 120 columns | 5.1 | 9 | 4.7 | 7 |
+| 1,000,000 | 39 columns, the seeking room | 246,524 | 496,503 | 18 | 23 |
+
+With seeking rows and a total of exactly or at least N, any two pages up to N are at most 4 clicks apart for each digit of N, plus one. **That promise needs a room of at least `seeking_room(widths, N)`.** As the table shows, one pixel less can break it. Past the known pages, each page still takes a click.
 
 ## What's proved
 
-These hold for every total, page, room and set of widths (proved.stet):
+These hold for both kinds of row, and for every total, page, room and set of widths (proved.stet):
 
 - The current page is shown, and no other page is marked as current.
 - Page numbers strictly increase along the row.
@@ -65,22 +94,33 @@ These hold for every total, page, room and set of widths (proved.stet):
 - Links lead only to pages that are known to exist. The buttons move by one page, and lack a target only at the list's ends.
 - Every page is shown or under a marker, unless no such row fits, when the current page stands alone.
 - No two markers are side by side. A marker's last page is known to exist, and it has none only if the list may continue.
-- The row takes all of its room, unless an exact total's pages all fit, when it shows them all and shrinks to them. The items are centered between the buttons, and `least_room` is just what the table above says.
+- The row takes all of its room, unless an exact total's pages all fit, when it shows them all and shrinks to them. The items are centered between the buttons, and `least_room` is just what the table of calls says.
 - Among the pages that are known to exist, no marker hides an end, a jump or the nearest hidden page on either side, if that page's link would fit in the row too. A jump is the nearest multiple of 5, 10, 20, 50, 100 and so on that's at least two pages away, on each side.
+
+These hold for reading rows:
+
 - If the room would hold a row like `< 1 … [2347] … 5000 >` or `< 1 2 [3] … 5000 >`, page 1 and the last known page are both shown. With room for two more links, so are the current page's two neighbors.
 - After that, each size of jump in turn is shown on both sides, with two more neighbors for every three sizes, as far as the room is sure to hold them. Here and for the first neighbors, every link is counted as the list's widest, and every jump with a marker of its own.
+
+These hold for seeking rows (proved.stet and halving.stet):
+
+- No marker hides a halving link or a bound, if that page's link would fit in the row too.
+- In the seeking room, page 1 is shown, and each halving link is shown or reached by a button. Room for one more link and marker brings the last known page, another the upper bound and another the lower, again unless a button reaches that bound. With one less the forward halving link is still in reach, and with two less page 1 is still shown. Every link but page 1's is counted as the list's widest.
+- `halving_links` returns the pages that NOTES.md defines, with either kind of row, and `seeking_room` is just what the table of calls says.
 
 These hold for every call of `clicks` (clicks.stet):
 
 - The rows' links and buttons do get a reader there in that many clicks, and no way is shorter.
+- With seeking rows, a total of exactly or at least N and the seeking room, the count between pages up to N is at most 4 for each digit of N, plus one.
 - It fails with `NoSuchPage` just when one of the pages is outside the list, and names that page. Otherwise it fails just when it needs more than `max_rows` rows, and it never lays out more than that.
 
-It's also proved that `layout` refuses only the pages outside the list, and that no call panics or runs forever, given enough memory.
+It's also proved that `layout` and `halving_links` refuse only the pages outside the list, and that no call panics or runs forever, given enough memory.
 
 ## What's only tested
 
-- Whole rows are compared with a slow model (tests/priorities.tests). That covers the order in which the sizes of jump take their turns, and which link wins when there's room for only one of a pair, or for more than the rules above are sure of. It also covers that a row has no links but ends, neighbors, jumps, single pages between them and pages that take no more room than a marker.
-- That a sample of pages, in a list of 5,000, are at most 20 clicks apart in 60 columns, and 10 in 120. Narrower rows have few jumps or none, so it can take 80 clicks in 40 columns, and 2,400 in 30.
+- Whole rows of both kinds are compared with a slow model (tests/priorities.tests). That covers the order in which the sizes of jump take their turns, and which link wins when there's room for only one of a pair, or for more than the rules above are sure of. It also covers that a seeking row passes over the halving links and bounds that a button reaches, how it shares the rest of its room, and that a row has no links but ends, neighbors, jumps, a seeking row's halving links and bounds, single pages between them and pages that take no more room than a marker.
+- That with reading rows, a sample of pages in a list of 5,000 are at most 20 clicks apart in 60 columns, and 10 in 120. Narrower rows have few jumps or none, so it can take 80 clicks in 40 columns, and 2,400 in 30.
+- That with seeking rows, none of 5,000 pages is more than 14 clicks from page 1 in 30 columns.
 - The calls from Python, and how a row or a failure prints.
 
 A width, a room or a total that's outside its type's range is caught at run time, where you build it.
