@@ -1,13 +1,13 @@
 # Notes
 
 ## Open questions
-- **Does "changes no code" cover a caller in Rust?** The ticket has the pager hold its kind of row, so `Pager` has a new last field, with a default. Rust has no defaults for fields, so code there that writes out a `Pager { … }` has to add it. Only a second type of pager, with its own copy of every call, would avoid that. This project builds no crate, so we kept one type.
+- **May the next button move on page 1, when the previous one is left out?** The ticket lays a row out as if that button had never been part of it. Where an exact total's row shrinks to a short list or overflows its room, that would make page 1's row narrower than page 2's, and the next button would move as the reader clicked it. The ticket doesn't name rule 4, so we kept the rule: there, page 1's row is as wide as page 2's.
 
 ## Rules that always hold
 1. I can always see which page I'm on, and only that page is marked as current.
 2. Page numbers strictly increase along the row.
 3. A gap marker never hides a single page whose link would fit in the row instead, or several whose links would take no more room than it does.
-4. With a known total and a fixed width, the previous and next buttons never move.
+4. With a known total and a fixed width, the previous and next buttons never move. Each is in the same place on every page that has it.
 5. Nothing overlaps, and the row stays inside my room unless some known page wouldn't fit there between the buttons.
 6. No link leads to a page that isn't known to exist, and pages that are skipped between two links are always marked.
 7. The click count is the fewest clicks that really get me from one page to the other.
@@ -18,9 +18,15 @@
 12. In a seeking row, no marker hides a halving link or a bound if its link would fit too.
 13. With seeking rows, a total of exactly or at least N, and the seeking room for N or more, any page up to N is at most 4 clicks per digit of N, plus one, from any other page up to N.
 14. If I don't ask for seeking, I get reading rows and their click counts, with no change to my code and no loss of speed.
+15. When I ask for dead buttons, which have no target, to be left out, every button in the row leads to a page, and no button that leads to a page is missing.
+16. If I don't ask for that, dead buttons keep their place, and my rows and click counts are as they were, with no loss of speed. Nor does asking change a row whose buttons both lead somewhere.
+17. In a host language whose fields have no defaults, I may have to name a new setting, so long as README.md says so. That's the one exception to rules 14 and 16.
 
 ## Other rules
 - If the room can't hold the current page and the two buttons, the row overflows, and isn't refused. It takes `least_room`, which suits every page of the list, so that the buttons still don't move.
+- A button that's left out takes no room, and neither does the spacing beside it. The freed room goes to links in the usual order, and the items are centered between the row's edge and the spacing of the button that remains.
+- A row that shrinks to a short list, or overflows, is narrower by each button that's left out and its spacing. The exception is page 1 of exactly 3 pages or more, which is as wide as page 2, so that the next button doesn't move. Its links may use all of that width.
+- Clicks are counted on the pager's own rows, with or without dead buttons. The halving links, `least_room` and `seeking_room` don't depend on that choice.
 - The "same room" that a single page's link would fit in is the row's, and not just the marker's own width.
 - When the total is unknown, links lead only to pages that are known to exist, and the caller can say that there are at least so many. The next button alone goes further.
 - A reading row prefers the nearest neighbors to a jump, however narrow it is, though the buttons lead to the same pages.
