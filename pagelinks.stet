@@ -14,7 +14,7 @@ import ./choice {
 import ./halving { bounds_of, bounds_within, depth_within, four_splits_settle_each_digit, midpoint }
 import ./label
 import ./measures
-import ./row
+import ./row { Buttons, both_buttons, buttons_of }
 import ./strip { Place, covers_list, is_open_only_if_unknown, room_to_start }
 
 pub type Page = measures.Page
@@ -51,6 +51,8 @@ pub data Pager {
   room: Width,
   // Whether the rows are for seeking a far page, by halving the list, and not for reading.
   is_seeking: Bool = false,
+  // Whether a button with no target is left out of the row, so that links can have its room.
+  omits_dead_buttons: Bool = false,
 }
 
 // A page number is below 1, or past the end of the list.
@@ -102,48 +104,63 @@ export fn seeking_room(widths: Widths, last: PageCount) -> Int {
 // proved.stet derives the package's rules from the claims here.
 fn Pager.row_at(self, current: Page) -> Row {
   spec here = @total.place_of(current)
+  spec label_room = row.room_for_labels(@buttons_at(here), @widths, @room)
 
   claim label.shows_current(result.labels(), current)
   claim label.is_unbroken(result.labels()) and label.stops_at(result.labels(), here.furthest)
   claim covers_list(result.labels(), here)
-    or (result.items.size == 1
-      and row.room_for_labels(@widths, @room) < room_to_start(here, @widths))
+    or (result.items.size == 1 and label_room < room_to_start(here, @widths))
   claim is_open_only_if_unknown(result.labels(), here) and label.markers_are_apart(result.labels())
   claim label.markers_save_room(result.labels(), @widths)
   claim label.has_no_needless_gap(
     result.labels(),
     @widths,
-    row.room_for_labels(@widths, max(@room, result.width)),
+    row.room_for_labels(buttons_of(result), @widths, max(@room, result.width)),
   )
-  claim has_all_that_fit(result.labels(), here, @widths, row.room_for_labels(@widths, @room))
-  claim suits_its_kind(
-    result.labels(),
-    here,
-    @widths,
-    row.room_for_labels(@widths, @room),
-    @is_seeking,
-  )
-  claim label.room_used(result.labels(), @widths) <= row.room_for_labels(@widths, result.width)
+  claim has_all_that_fit(result.labels(), here, @widths, label_room)
+  claim suits_its_kind(result.labels(), here, @widths, label_room, @is_seeking)
+  claim label.room_used(result.labels(), @widths)
+    <= row.room_for_labels(buttons_of(result), @widths, result.width)
   claim every item in result.items { item.width == item.label.width(@widths) }
-  claim result.previous.width == @widths.previous and result.next.width == @widths.next
+  claim buttons_of(result) == @buttons_at(here) and result.has_measured_buttons(@widths)
   claim result.previous.target == here.before() and result.next.target == here.after()
-  claim result.is_spaced_by(@widths.spacing) and result.width == @row_width(here.furthest)
-  claim result.is_centered()
-  claim if @total is :exactly(_) and result.width == @width_with_every_page(here.furthest) {
+  claim result.is_spaced_by(@widths.spacing) and result.width == @row_width(here)
+  claim result.is_centered(@widths.spacing)
+  claim if @total is :exactly(_)
+      and result.width >= @width_with_every_page(buttons_of(result), here.furthest) {
     every page in 1..=here.furthest { label.is_shown(result.labels(), page) }
   }
 
   place = @total.place_of(current)
+  buttons = @buttons_at(place)
+  buttons_room = sizing_buttons(buttons, place).room(@widths)
+  freed = both_buttons.room(@widths) - buttons_room
 
-  // With a known total, the row's width mustn't depend on the current page, or a button would move.
-  width = max(@room, least_room(@widths, place.furthest))
-  room = row.room_for_labels(@widths, width)
+  // With a known total, the width has to suit every page's link, or a button would move.
+  width = max(@room, least_room(@widths, place.furthest) - freed)
+  room = row.room_for_labels(buttons, @widths, width)
   if not place.may_continue and room_for_all(place.furthest, @widths, room) is some(needed) {
     // A short list gives back what it doesn't need, so that its buttons stay beside its links.
     proof all_labels_take_their_room(place, @widths)  // This saves a long search.
-    row.arrange(all_labels(place), place, @widths, width - (room - needed))
+    shrunk = min(width, buttons_room + needed - @widths.spacing)
+    row.arrange(all_labels(place), place, buttons, @widths, shrunk)
   } else {
-    row.arrange(choose_labels(place, @widths, room, @is_seeking), place, @widths, width)
+    row.arrange(choose_labels(place, @widths, room, @is_seeking), place, buttons, @widths, width)
+  }
+}
+
+fn Pager.buttons_at(self, place: Place) -> Buttons {
+  if not @omits_dead_buttons { return both_buttons }
+  Buttons { has_previous: place.before() is not none, has_next: place.after() is not none }
+}
+
+// Returns the buttons that count toward a row's width. The next button sits at the far edge, so if
+// an exact total's page 2 has one too, page 1 has to be as wide as that page.
+fn sizing_buttons(buttons: Buttons, place: Place) -> Buttons {
+  if not place.may_continue and place.current == 1 and place.furthest > 2 {
+    both_buttons
+  } else {
+    buttons
   }
 }
 
@@ -170,12 +187,18 @@ pub spec fn Total.allows(self, number: Int) -> Bool {
   number == 1 or 1 < number <= if self is :exactly(pages) { pages } else { max_page }
 }
 
-spec fn Pager.row_width(self, furthest: Page) -> Int {
-  allowed = max(@room, least_room(@widths, furthest))
-  if @total is :exactly(_) { min(allowed, @width_with_every_page(furthest)) } else { allowed }
+spec fn Pager.row_width(self, place: Place) -> Int {
+  buttons = sizing_buttons(@buttons_at(place), place)
+  freed = both_buttons.room(@widths) - buttons.room(@widths)
+  allowed = max(@room, least_room(@widths, place.furthest) - freed)
+  if @total is :exactly(_) {
+    min(allowed, @width_with_every_page(buttons, place.furthest))
+  } else {
+    allowed
+  }
 }
 
-spec fn Pager.width_with_every_page(self, last: Page) -> Int {
-  buttons = @widths.previous + @widths.spacing + @widths.next
-  buttons + @widths.current_extra + measures.room_for_links(1, last, @widths)
+spec fn Pager.width_with_every_page(self, buttons: Buttons, last: Page) -> Int {
+  links = @widths.current_extra + measures.room_for_links(1, last, @widths) - @widths.spacing
+  buttons.room(@widths) + links
 }

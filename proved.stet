@@ -10,7 +10,7 @@ import ./label {
 }
 import ./measures { room_for_links }
 import ./pagelinks { Page, PageCount, Pager, Row, Total, Widths, least_room, seeking_room }
-import ./row { room_for_labels }
+import ./row { buttons_of, room_for_labels }
 import ./strip { Place }
 
 pub proof fn current_page_is_always_shown(pager: Pager, current: Page) {
@@ -146,7 +146,7 @@ pub proof fn row_fills_its_room_unless_every_page_fits(pager: Pager, current: Pa
 }
 
 pub proof fn items_are_centered(pager: Pager, current: Page) {
-  claim if pager.layout(current) returns row { row.is_centered() }
+  claim if pager.layout(current) returns row { row.is_centered(pager.widths.spacing) }
 }
 
 pub proof fn links_lead_to_known_pages(pager: Pager, current: Page) {
@@ -286,7 +286,7 @@ pub proof fn jumps_and_neighbors_take_turns(pager: Pager, current: Page, rank: S
 
   if pager.layout(current) returns row {
     place = Place { current, furthest: last, may_continue: pager.total is not :exactly(_) }
-    room = room_for_labels(pager.widths, pager.room)
+    room = room_for_labels(buttons_of(row), pager.widths, pager.room)
     each_stride_gets_its_turn(row.labels(), place, pager.widths, room, rank, page)
   }
 }
@@ -378,8 +378,12 @@ proof fn items_fit_as_labels_do(row: Row, page: Page, pager: Pager) {
   require row.previous.width == widths.previous, row.next.width == widths.next
   require every item in row.items { item.width == item.label.width(widths) }
 
-  claim hides_needlessly(row, page, pager)
-    != is_shown_if_it_fits(row.labels(), page, widths, room_for_labels(widths, pager.room))
+  claim hides_needlessly(row, page, pager) != is_shown_if_it_fits(
+    row.labels(),
+    page,
+    widths,
+    room_for_labels(buttons_of(row), widths, pager.room),
+  )
 }
 
 // A marker hides this page, though the row has room for its link and for any marker that that adds.
