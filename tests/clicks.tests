@@ -71,6 +71,17 @@ test "every count in a small list is the shortest path" {
 type Small = Int where 1 <= it <= 6
 type SmallPage = Int where 1 <= it <= 60
 
+test "so is every count where dead buttons are left out" {
+  (total, last) = each((Total.exactly(45), 45), (Total.at_least(25), 90))
+  widths = Widths { ..terminal_widths, previous: 6, next: 4 }
+  room = each(0, 21, 29, 39)
+  pager = Pager { total, widths, room, is_seeking: each(false, true), omits_dead_buttons: true }
+  best = clicks_table(pager, last)
+  for from in 1..=45 {
+    for to in 1..=45 { expect pager.clicks(from, to) == best[from][to] }
+  }
+}
+
 test "uneven widths give the shortest path too" (
   digits: [Small; 10],
   gap: Small,

@@ -1,7 +1,7 @@
 // What a reader would notice when the buttons that lead nowhere are left out.
 
 import pagelinks {
-  Button, NoSuchPage, Pager, SearchTooLong, Total, Width, Widths, max_page, terminal_widths,
+  Button, Item, NoSuchPage, Pager, SearchTooLong, Total, Width, Widths, max_page, terminal_widths,
 }
 
 fn keeping(total: Total = :exactly(5000), room: Width = 30) -> Pager {
@@ -106,6 +106,50 @@ test "a short list gives back a button's room wherever that moves no other butto
 test "a row doesn't overflow for a button that it leaves out, unless another would move" {
   expect omitting(room: each(0, 8)).layout(5000).width == "< [5000]".size
   expect omitting(:unknown, each(0, 5)).layout(1).width == "[1] >".size
+}
+
+type Small = Int where 0 <= it <= 6
+
+// The model keeps the dead button, but gives it no width, and adds its spacing to the room.
+test "a row is laid out as if the button had never been part of it" (
+  previous: Small,
+  next: Small,
+  gap: Small,
+  spacing: Small,
+  is_seeking: Bool,
+) {
+  widths = Widths { ..terminal_widths, previous, next, gap, spacing }
+  ends: List<(Total, Int)> = [
+    (:exactly(1), 1),
+    (:exactly(2), 1),
+    (:exactly(2), 2),
+    (:exactly(3), 3),
+    (:exactly(12), 12),
+    (:exactly(5000), 5000),
+    (:at_least(12), 1),
+    (:unknown, 1),
+    (:unknown, max_page),
+  ]
+
+  for (total, page) in ends {
+    var bare = widths, left = 0, right = 0
+    if page == 1 {
+      bare.previous = 0
+      left = spacing
+    }
+
+    if total == :exactly(page) or page == max_page {
+      bare.next = 0
+      right = spacing
+    }
+
+    for room in 0..=60 {
+      row = Pager { total, widths, room, is_seeking, omits_dead_buttons: true }.layout(page)
+      model = Pager { total, widths: bare, room: left + room + right, is_seeking }.layout(page)
+      expect row.items == model.items.map(item => Item { ..item, x: item.x - left })
+      expect row.width == model.width - left - right
+    }
+  }
 }
 
 test "clicks are counted on the rows without dead buttons" {

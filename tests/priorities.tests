@@ -15,8 +15,10 @@ fn Sketch.add(edit self, word: Str, width: Int) {
 fn narrowest_row(pager: Pager, current: Int, pages: Set<Int>) -> Sketch {
   widths = pager.widths
   marker = widths.gap + widths.spacing
-  var row = Sketch { width: widths.current_extra }, first = 1
-  row.add("<", widths.previous + widths.spacing)
+
+  // Each thing is added with a space after it, which the last of them doesn't need.
+  var row = Sketch { width: widths.current_extra - widths.spacing }, first = 1
+  if current > 1 or not pager.omits_dead_buttons { row.add("<", widths.previous + widths.spacing) }
   for page in pages.keys().sorted() {
     row.add_stretch(first, page - 1, widths)
     row.add(if page == current { "[{page}]" } else { "{page}" }, widths.link(page) + widths.spacing)
@@ -29,7 +31,10 @@ fn narrowest_row(pager: Pager, current: Int, pages: Set<Int>) -> Sketch {
     row.add("…", marker)
   }
 
-  row.add(">", widths.next)
+  if pager.total != :exactly(current) or not pager.omits_dead_buttons {
+    row.add(">", widths.next + widths.spacing)
+  }
+
   row
 }
 
@@ -70,7 +75,11 @@ fn Model.keep_beyond_buttons(edit self, wanted: Int?) {
 fn modeled_row(pager: Pager, current: Int, halvings: [Halving], strides: [Int]) -> Text {
   (last, halving) = (halvings.size, halvings[current - 1])
   var model = Model { pager, current, last, pages: Set() }
-  if not model.keep(current) { return "< [{current}] >" }
+  if not model.keep(current) {
+    words = narrowest_row(pager, current, Set.of([current])).words
+    return words.filter(word => word == "<" or word == "[{current}]" or word == ">").join(" ")
+  }
+
   model.keep(1)
   if pager.is_seeking {
     model.keep_beyond_buttons(halving.forward)
@@ -137,6 +146,30 @@ test "the room goes to pages in their order with uneven widths" (
     for step in 0..25 {
       for is_seeking in [false, true] {
         pager = Pager { total, widths, room: least_room(widths, last) + step * step, is_seeking }
+        expect "{pager.layout(current)}" == modeled_row(pager, current, halvings, strides)
+      }
+    }
+  }
+}
+
+test "the room of a button that's left out goes to pages in their order" (
+  digits: [Small; 10],
+  gap: Small,
+  spacing: Small,
+  previous: Small,
+  next: Small,
+  is_exact: Bool,
+  is_seeking: Bool,
+) {
+  var widths = Widths { ..terminal_widths, gap: gap * gap, spacing: spacing - 1, previous, next }
+  for digit, width in digits { widths.digits[digit] = width }
+  for (halvings, strides) in lists {
+    last = halvings.size
+    total = if is_exact { Total.exactly(last) } else { Total.at_least(last) }
+    for step in 0..15 {
+      room = least_room(widths, last) + step * step
+      pager = Pager { total, widths, room, is_seeking, omits_dead_buttons: true }
+      for current in [1, last] {
         expect "{pager.layout(current)}" == modeled_row(pager, current, halvings, strides)
       }
     }
