@@ -9,7 +9,7 @@ import ./label {
   unbroken_labels_increase,
 }
 import ./measures { room_for_links }
-import ./pagelinks { Page, PageCount, Pager, Row, Total, Widths, least_room, seeking_room }
+import ./pagelinks { Button, Page, PageCount, Pager, Row, Total, Widths, least_room, seeking_room }
 import ./row { buttons_of, room_for_labels }
 import ./strip { Place }
 
@@ -81,14 +81,45 @@ pub proof fn every_marker_saves_room(pager: Pager, current: Page) {
   }
 }
 
+// A button is left out just if the caller asks for that and it leads to no page.
+pub proof fn only_dead_buttons_are_left_out(pager: Pager, current: Page) {
+  claim if pager.layout(current) returns row {
+    row.previous.is_left_out == (pager.omits_dead_buttons and not pager.total.allows(current - 1))
+      and row.next.is_left_out == (pager.omits_dead_buttons and not pager.total.allows(current + 1))
+  }
+}
+
+// A reader is never offered a button that does nothing, and is never stranded for lack of one.
+pub proof fn drawn_buttons_are_those_that_lead_somewhere(pager: Pager, current: Page) {
+  require pager.omits_dead_buttons
+
+  claim if pager.layout(current) returns row {
+    every button in [row.previous, row.next] {
+      if button.target is some(page) {
+        not button.is_left_out and pager.total.allows(page)
+      } else {
+        button.is_left_out
+      }
+    }
+  }
+}
+
+pub proof fn row_with_two_live_buttons_is_the_same_either_way(pager: Pager, current: Page) {
+  spec keeping = Pager { ..pager, omits_dead_buttons: false }
+
+  require pager.total.allows(current - 1), pager.total.allows(current + 1)
+
+  claim if pager.layout(current) returns row and keeping.layout(current) returns kept {
+    row == kept
+  }
+}
+
+// Each button is in the same place on every page that has it.
 pub proof fn buttons_never_move(pager: Pager, one: Page, other: Page) {
   require pager.total is :exactly(_)
 
   claim if pager.layout(one) returns a and pager.layout(other) returns b {
-    a.previous.x == b.previous.x
-      and a.previous.width == b.previous.width
-      and a.next.x == b.next.x
-      and a.next.width == b.next.width
+    is_unmoved(a.previous, b.previous) and is_unmoved(a.next, b.next)
   }
 }
 
@@ -96,8 +127,8 @@ pub proof fn everything_has_its_measured_width(pager: Pager, current: Page) {
   spec widths = pager.widths
 
   claim if pager.layout(current) returns row {
-    row.previous.width == widths.previous
-      and row.next.width == widths.next
+    row.previous.width == (if row.previous.is_left_out { 0 } else { widths.previous })
+      and row.next.width == (if row.next.is_left_out { 0 } else { widths.next })
       and every item in row.items {
         item.width == match item.label {
           :link(page) => widths.link(page)
@@ -125,11 +156,16 @@ pub proof fn least_room_is_what_the_widest_page_needs(widths: Widths, pages: Pag
   }
 }
 
-// A short list shows every page and shrinks to them. Any other row takes all of its room.
+// A short list shows every page and shrinks to them. Any other row takes all of its room. A row
+// that shrinks or overflows gives back the room of a button that's left out, unless the other would
+// move.
 pub proof fn row_fills_its_room_unless_every_page_fits(pager: Pager, current: Page) {
   spec widths = pager.widths
   spec last = last_known(pager.total, current)
-  spec room = max(pager.room, least_room(widths, last))
+  spec freed = freed_room(pager, current)
+  spec keeps_next_still = pager.total is :exactly(_) and current == 1 and last >= 3
+  spec given_back = if keeps_next_still { 0 } else { freed }
+  spec room = max(pager.room, least_room(widths, last) - given_back)
   spec with_every_page = widths.previous
     + widths.spacing
     + room_for_links(1, last, widths)
@@ -137,8 +173,9 @@ pub proof fn row_fills_its_room_unless_every_page_fits(pager: Pager, current: Pa
     + widths.next
 
   claim if pager.layout(current) returns row {
-    if pager.total is :exactly(_) and with_every_page <= room {
-      row.width == with_every_page and every page in 1..=last { is_shown(row.labels(), page) }
+    if pager.total is :exactly(_) and with_every_page - freed <= room {
+      row.width == min(room, with_every_page - given_back)
+        and every page in 1..=last { is_shown(row.labels(), page) }
     } else {
       row.width == room
     }
@@ -312,7 +349,7 @@ pub proof fn seeking_row_spends_its_room_in_order(pager: Pager, current: Page) {
   spec widths = pager.widths
   spec last = last_known(pager.total, current)
   spec bounds = bounds_within(current, 1, last)
-  spec spare = pager.room - seeking_room(widths, last)
+  spec spare = pager.room + freed_room(pager, current) - seeking_room(widths, last)
   spec far = widths.widest_of_all_links(last) + widths.gap + 2 * widths.spacing
 
   require pager.is_seeking
@@ -375,7 +412,7 @@ proof fn route_gets_there(pager: Pager, route: [Page], steps: Int, clicks: Int) 
 proof fn items_fit_as_labels_do(row: Row, page: Page, pager: Pager) {
   spec widths = pager.widths
 
-  require row.previous.width == widths.previous, row.next.width == widths.next
+  require row.has_measured_buttons(widths)
   require every item in row.items { item.width == item.label.width(widths) }
 
   claim hides_needlessly(row, page, pager) != is_shown_if_it_fits(
@@ -399,7 +436,21 @@ pub spec fn room_after_ends(pager: Pager, current: Page) -> Int {
   widths = pager.widths
   furthest = last_known(pager.total, current)
   place = Place { current, furthest, may_continue: pager.total is not :exactly(_) }
-  pager.room - (widths.previous + widths.spacing + room_for_ends(place, widths) + widths.next)
+  taken = widths.previous + widths.spacing + room_for_ends(place, widths) + widths.next
+  pager.room + freed_room(pager, current) - taken
+}
+
+// The room of the buttons that this page's row leaves out, and of the spacing beside them.
+pub spec fn freed_room(pager: Pager, current: Page) -> Int {
+  if not pager.omits_dead_buttons { return 0 }
+  widths = pager.widths
+  previous = if current == 1 { widths.previous + widths.spacing } else { 0 }
+  next = if pager.total.allows(current + 1) { 0 } else { widths.next + widths.spacing }
+  previous + next
+}
+
+pub spec fn is_unmoved(one: Button, other: Button) -> Bool {
+  one.is_left_out or other.is_left_out or (one.x == other.x and one.width == other.width)
 }
 
 // The last page that's known to exist, given that the reader is on `current`.
@@ -422,5 +473,6 @@ pub spec fn room_for_one_page(page: Page, widths: Widths) -> Int {
 
 // A row's width without its spare room.
 pub spec fn packed_width(row: Row, spacing: Int) -> Int {
-  row.previous.width + spacing + row.items.sum(item => item.width + spacing) + row.next.width
+  items = row.items.sum(item => item.width + spacing) - spacing
+  row.previous.room(spacing) + items + row.next.room(spacing)
 }

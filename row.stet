@@ -67,7 +67,7 @@ pub fn arrange(
   proved require labels.size > 0
   proved require buttons.has_previous or place.before() is none
   proved require buttons.has_next or place.after() is none
-  proved require room_used(labels, widths) <= room_for_labels(buttons, widths, row_width)
+  proved require room_used(labels, widths) <= room_for_labels(buttons, widths, row_width) <= 1 << 56
   claim result.labels() == labels
   claim every item in result.items { item.width == item.label.width(widths) }
   claim result.is_spaced_by(widths.spacing) and result.width == row_width
