@@ -1,12 +1,17 @@
 // Draws some pagers in a terminal, with each label at the position that the package gave it.
 
-import pagelinks { Page, Pager, Row, seeking_room, terminal_widths }
+import pagelinks { Button, Page, Pager, Row, seeking_room, terminal_widths }
 
 fn write_at(edit line: Text, x: Int, text: Str) { line = line.pad_end(x) + text }
 
+fn write_button(edit line: Text, button: Button, arrow: Str) {
+  if button.is_left_out { return }
+  write_at(edit line, button.x, if button.target is none { "·" } else { arrow })
+}
+
 fn draw(row: Row) -> Text {
   var line = ""
-  write_at(edit line, row.previous.x, if row.previous.target is none { "·" } else { "<" })
+  write_button(edit line, row.previous, "<")
   for item in row.items {
     text = match item.label {
       :link(page) => "{page}"
@@ -17,7 +22,7 @@ fn draw(row: Row) -> Text {
     write_at(edit line, item.x, text)
   }
 
-  write_at(edit line, row.next.x, if row.next.target is none { "·" } else { ">" })
+  write_button(edit line, row.next, ">")
   line
 }
 
@@ -33,6 +38,13 @@ fn main() {
   Console.print("\nWith an unknown total, links only lead to pages that are known to exist.")
   endless = Pager { ..pager, total: :unknown }
   for page in [1, 12, 2347] { Console.print(draw(endless.layout(page))) }
+
+  keeping = Pager { ..pager, room: 30 }
+  omitting = Pager { ..keeping, omits_dead_buttons: true }
+  Console.print("\nA button that leads nowhere can keep its place, or give its room to links.")
+  for page in [1, 2, 5000] {
+    Console.print("{draw(keeping.layout(page))}     {draw(omitting.layout(page))}")
+  }
 
   for room in [24, 40, 60, 80] {
     resized = Pager { ..pager, room }

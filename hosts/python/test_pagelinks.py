@@ -1,7 +1,7 @@
 import unittest
 
 from stet_pagelinks import (
-    HalvingLinks, Label, NoSuchPage, Pager, SearchTooLong, Total, Widths, seeking_room,
+    Button, HalvingLinks, Label, NoSuchPage, Pager, SearchTooLong, Total, Widths, seeking_room,
 )
 
 WIDTHS = Widths(digits=[8] * 10, gap=14, previous=60, next=40, padding=12, spacing=4)
@@ -34,6 +34,19 @@ class PagerTest(unittest.TestCase):
     def test_reading_is_the_default(self):
         phone = Pager(Total.exactly(5000), WIDTHS, 375)
         self.assertEqual(str(phone.layout(2347)), "< 1 … 2346 [2347] 2348 … 5000 >")
+
+    def test_dead_buttons_left_out(self):
+        phone = Pager(total=Total.exactly(5000), widths=WIDTHS, room=375, omits_dead_buttons=True)
+        row = phone.layout(1)
+        self.assertEqual(str(row), "[1] 2 3 … 10 … 100 … 1000 … 5000 >")
+        self.assertEqual((row.previous.is_left_out, row.next.is_left_out), (True, False))
+        self.assertEqual((row.items[0].x, row.next.x), (11, 335))
+        self.assertEqual(phone.clicks(1, 1000), 1)
+
+    def test_dead_buttons_are_kept_by_default(self):
+        phone = Pager(Total.exactly(5000), WIDTHS, 375)
+        self.assertEqual(phone.layout(1).previous, Button(target=None, x=0, width=60))
+        self.assertEqual(phone.clicks(1, 1000), 404)
 
     def test_halving_links(self):
         self.assertEqual(PAGER.halving_links(1), HalvingLinks(back=None, forward=3000))
