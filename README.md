@@ -6,7 +6,7 @@ Chooses which page numbers and gaps a pager shows in a measured width. It spends
     <  1 … 90 … 98 99 [100] 101 102 … 110 … 200 … 1000 … 5000  >
     < 1 … 2300 … 2340 … 2346 [2347] 2348 … 2350 … 2400 … 5000  >
 
-Those rows are for reading. A pager can also lay out [rows for seeking](#reading-or-seeking) a far page on a narrow screen.
+Those rows are for reading. A pager can also lay out [rows for seeking](#reading-or-seeking) a far page on a narrow screen, and [leave out a button](#leaving-out-dead-buttons) that leads nowhere.
 
 ## Using it
 
@@ -36,11 +36,11 @@ fn main() {
 }
 ```
 
-demo/main.stet draws rows in a terminal. For Python, build a wheel with `stet build --lib python pagelinks.stet -o dist/python`, and see hosts/python for the calls. In Rust, where fields have no defaults, a `Pager { … }` has to give `is_seeking` too, which `Pager::with_defaults` does for you.
+demo/main.stet draws rows in a terminal. For Python, build a wheel with `stet build --lib python pagelinks.stet -o dist/python`, and see hosts/python for the calls. In a language whose fields have no defaults, such as Rust, you have to name each new setting. There a `Pager { … }` has to give `is_seeking` and `omits_dead_buttons` too, which `Pager::with_defaults` does for you, and a `Button { … }` has to give `is_left_out`.
 
 | Call | What it returns |
 |-|-|
-| `pager.layout(current)` | The row: a `previous` button, the `items`, a `next` button and its `width`. A button with no `target` keeps its place. A gap says which pages it hides. |
+| `pager.layout(current)` | The row: a `previous` button, the `items`, a `next` button and its `width`. A button with no `target` keeps its place, unless it `is_left_out`. A gap says which pages it hides. |
 | `pager.clicks(from, to)` | The fewest clicks on those rows' links and buttons from one page to the other. The way back may differ. |
 | `pager.halving_links(current)` | The page's `back` and `forward` halving links, each a page or none, to highlight or bind keys to. The room and the kind of row don't matter, so the row may not show them. |
 | `least_room(widths, last)` | The room for both buttons and the widest current page, in a list of `last` pages. |
@@ -52,7 +52,7 @@ Pages run from 1 to 2^53 - 1. `layout`, `clicks` and `halving_links` take any nu
 
 **The total** is `:exactly(n)`, `:at_least(n)` or `:unknown`, and an empty list has one page. Without an exact total, links lead only to pages that are known to exist, the row ends in a marker, and the next button goes on.
 
-**The room** includes the buttons, which sit at its edges with the rest centered between them. If an exact total's pages all fit, the row shrinks to them. If neither markers nor links can cover the other pages in that room, the current page stands alone. Below `least_room`, the row overflows so that the current page is still shown, and `row.width` is then above `room`.
+**The room** includes the buttons, which sit at its edges with the rest centered between them. If an exact total's pages all fit, the row shrinks to them. If neither markers nor links can cover the other pages in that room, the current page stands alone. Below `least_room`, the row overflows so that the current page is still shown, and `row.width` is then above `room`. A row that leaves out a button may need less.
 
 **Speed.** An ordinary row of either kind takes a few microseconds, or about 10 in the longest list, though one of 100,000 links takes up to 3 s, and that grows with the square. `clicks` may lay out most of the list's rows, which takes about 10 ms for 5,000 pages, 4 s for a million, and a minute and 300 MB for ten million. Nothing limits that unless you pass `max_rows`, and then it fails with `SearchTooLong` where it would need more. It needs at most one row for each page that's fewer clicks away than `to`.
 
@@ -81,21 +81,38 @@ These are the clicks from page 1, measured to every page of the list, with the p
 
 With seeking rows and a total of exactly or at least N, any two pages up to N are at most 4 clicks apart for each digit of N, plus one. **That promise needs a room of at least `seeking_room(widths, N)`.** As the table shows, one pixel less can break it. Past the known pages, each page still takes a click.
 
+## Leaving out dead buttons
+
+A *dead* button has no target, like the previous button on page 1. By default it keeps its place. Write `Pager { total, widths, room, omits_dead_buttons: true }` to give its room, and the spacing beside it, to links. That works with either kind of row. Here are 5,000 pages in 30 columns, with dead buttons kept and left out:
+
+    < [1] 2 3 … 10 … 100 … 5000  >     [1] 2 3 4 … 10 … 100 … 5000  >
+    < 1 [2] 3 … 10 … 100 … 5000  >     < 1 [2] 3 … 10 … 100 … 5000  >
+    <   1 … 4900 … 4999 [5000]   >     < 1 … 4900 … 4998 4999 [5000]
+
+Draw `row.previous` and `row.next` unless they say `is_left_out`. One that does has no target and no width, and the row prints without it. A list of one page has neither button.
+
+`clicks` counts on these rows, so a count can go either way. With the pixel widths above in 375, page 1000 is 1 click from page 1 and not 404, but page 4 is 2 and not 1. The halving links, `least_room` and `seeking_room` are the same with either choice.
+
+A row that shrinks to a short list, or overflows, is narrower by the button that it leaves out. The exception is page 1 of exactly 3 pages or more, which stays as wide as page 2, so that the next button doesn't move. Positions are measured from the row's left edge, so if you center a short row by its `width`, the previous button will shift on the last page.
+
 ## What's proved
 
-These hold for both kinds of row, and for every total, page, room and set of widths (proved.stet):
+These hold for both kinds of row, with dead buttons kept or left out, and for every total, page, room and set of widths (proved.stet):
 
 - The current page is shown, and no other page is marked as current.
 - Page numbers strictly increase along the row.
 - A marker hides a single page only if that page's link is wider, and swapping them would overflow the room.
 - A marker takes less room than links to its pages would, unless it runs to an end that's unknown.
-- With an exact total and the same widths and room, both buttons have the same place and size on every page.
+- With an exact total and the same widths and room, each button has the same place and size on every page that has it.
+- A button is left out just when you ask for that and it leads to no page. It then has no target and no width. If both buttons lead somewhere, the row is the same whether you ask or not.
 - Nothing overlaps, and the row fits any room that's at least the `least_room` of the last known page.
 - Links lead only to pages that are known to exist. The buttons move by one page, and lack a target only at the list's ends.
 - Every page is shown or under a marker, unless no such row fits, when the current page stands alone.
 - No two markers are side by side. A marker's last page is known to exist, and it has none only if the list may continue.
-- The row takes all of its room, unless an exact total's pages all fit, when it shows them all and shrinks to them. The items are centered between the buttons, and `least_room` is just what the table of calls says.
+- The row takes all of its room, unless an exact total's pages all fit, when it shows them all and shrinks to them. A row that shrinks or overflows is narrower by a button that's left out, apart from page 1 as described above. The items are centered between the buttons, or the row's edge where one is left out, and `least_room` is just what the table of calls says.
 - Among the pages that are known to exist, no marker hides an end, a jump or the nearest hidden page on either side, if that page's link would fit in the row too. A jump is the nearest multiple of 5, 10, 20, 50, 100 and so on that's at least two pages away, on each side.
+
+In all of these rules, and those below, the room of a button that's left out is there for links, with its spacing.
 
 These hold for reading rows:
 
@@ -118,7 +135,8 @@ It's also proved that `layout` and `halving_links` refuse only the pages outside
 
 ## What's only tested
 
-- Whole rows of both kinds are compared with a slow model (tests/priorities.tests). That covers the order in which the sizes of jump take their turns, and which link wins when there's room for only one of a pair, or for more than the rules above are sure of. It also covers that a seeking row passes over the halving links and bounds that a button reaches, how it shares the rest of its room, and that a row has no links but ends, neighbors, jumps, a seeking row's halving links and bounds, single pages between them and pages that take no more room than a marker.
+- Whole rows of both kinds are compared with a slow model (tests/priorities.tests), with dead buttons kept and left out. That covers the order in which the sizes of jump take their turns, and which link wins when there's room for only one of a pair, or for more than the rules above are sure of. It also covers that a seeking row passes over the halving links and bounds that a button reaches, how it shares the rest of its room, and that a row has no links but ends, neighbors, jumps, a seeking row's halving links and bounds, single pages between them and pages that take no more room than a marker.
+- That a row without a dead button has just the items and positions that it would if that button had never been part of it, apart from page 1 of exactly 3 pages or more (tests/dead_buttons.tests).
 - That with reading rows, a sample of pages in a list of 5,000 are at most 20 clicks apart in 60 columns, and 10 in 120. Narrower rows have few jumps or none, so it can take 80 clicks in 40 columns, and 2,400 in 30.
 - That with seeking rows, none of 5,000 pages is more than 14 clicks from page 1 in 30 columns.
 - The calls from Python, and how a row or a failure prints.
