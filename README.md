@@ -112,7 +112,7 @@ These hold for both kinds of row, with dead buttons kept or left out, and for ev
 - The row takes all of its room, unless an exact total's pages all fit, when it shows them all and shrinks to them. A row that shrinks or overflows is narrower by a button that's left out, apart from page 1 as described above. The items are centered between the buttons, or the row's edge where one is left out, and `least_room` is just what the table of calls says.
 - Among the pages that are known to exist, no marker hides an end, a jump or the nearest hidden page on either side, if that page's link would fit in the row too. A jump is the nearest multiple of 5, 10, 20, 50, 100 and so on that's at least two pages away, on each side.
 
-In all of these rules, and those below, the room of a button that's left out is there for links, with its spacing.
+Where a rule here or below asks whether links would fit in a row, the room and the spacing of a button that's left out count as free.
 
 These hold for reading rows:
 
