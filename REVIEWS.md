@@ -1,0 +1,20 @@
+# Reviews
+
+## 2027-01-08, at ce6982e: no bug found
+
+### What was tried
+- 155,000 random pagers, from Python, against a model that was written for this review. They had all three totals, both kinds of row, dead buttons kept and left out, uneven digits, markers wider than links, rooms around `least_room` and lists of up to 2^53 - 1 pages. Every label, position, row width and halving link matched.
+- 455,000 click counts in lists of under 140 pages, against a search of the rows that a caller gets. All matched, and with an exact total the next button never moved.
+- 20,000 more pagers gave the same answers in Python, JavaScript, Wasm and Go, where four goroutines called at once. Rust and C were only built.
+- README's example in a new project, the demo, and the table of clicks apart from its last line. All are as written. A release for Python passes.
+- Pages, rooms and totals out of range, the largest room, and `clicks` in lists of up to 2^53 - 1 pages.
+
+### For the owner to decide
+These are deliberate or named in README.md or NOTES.md, but could hurt a user. The widths are `terminal_widths` unless they're README's pixels.
+
+1. **Should a huge page number be `NoSuchPage` in other languages too?** In Python, `layout(99999999999999999999)` raises `InvalidArgument`, as do `clicks` and `halving_links`. In JavaScript, so does any number from 2^53 up, NaN or a fraction. A site that takes the page from a URL, and catches only `NoSuchPage`, would answer with a server error. README.md promised `NoSuchPage` for any number, and is corrected with this review.
+2. **Should `clicks` have a default limit?** With exactly 40,000,000 pages in 16 columns, `clicks(1, 19999999)` takes 29 s from Python. The JavaScript build gives up after 86 s with `Aborted: stopped: Memory`, on a machine with 24 GiB, since a Set there holds about 16 million pages. NOTES.md only warns of billions. Wide rows cost more too: with a million pages in 1,920 pixels, `clicks(1, 777777)` takes 11 s, where README.md says about 4 s.
+3. **Is the largest room a fair way to ask for "no limit"?** In a room of 2,147,483,647, page 300,000 takes 0.5 s with exactly 300,000 pages, and 79 s with at least 300,000. At 100,000 it takes 7 s on the last page and 3 s on the middle one, where README.md says up to 3 s.
+4. **May page 1 overflow to keep the next button still?** This is NOTES.md's open question. With exactly 5,000 pages in 150 pixels and dead buttons left out, page 1 is `[1] … 5000 >`, 152 wide, though `[1] … >` would fit. With exactly 3 pages in 375, page 1's links start 32 pixels in.
+5. **May a short row change its width?** With exactly 3 pages in 375 pixels and dead buttons left out, pages 1 and 2 are 176 wide and page 3 is 132. In a centered row, the previous button then moves by 22 pixels, against the spirit of SPEC.md's "never move".
+6. **May a cramped row mark no gap at all?** Page 2347 of exactly 5,000, in 13 columns, is `< [2347] >`, though one marker would fit. Only the buttons say that there are other pages.
