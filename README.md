@@ -46,7 +46,7 @@ demo/main.stet draws rows in a terminal. For Python, build a wheel with `stet bu
 | `least_room(widths, last)` | The room for both buttons and the widest current page, in a list of `last` pages. |
 | `seeking_room(widths, last)` | The room for `< 1 … a … [p] … b … >`, where a, p and b are as wide as the widest link in a list of `last` pages. |
 
-Pages run from 1 to 2^53 - 1. `layout`, `clicks` and `halving_links` take any number, and fail with `NoSuchPage` if it's outside the list.
+Pages run from 1 to 2^53 - 1. `layout`, `clicks` and `halving_links` take any Int, and fail with `NoSuchPage` if it's outside the list. From another language, [catch `InvalidArgument` too](#where-the-proofs-stop).
 
 **Widths.** Measure the digits 0 to 9, the gap marker and the two buttons. You can also give a link's `padding` and its `min_link` width, a `thousands_separator`, the `current_extra` that brackets or bold type add, and the `spacing` between things. `terminal_widths` suits rows like those above.
 
@@ -97,41 +97,55 @@ A row that shrinks to a short list, or overflows, is narrower by the button that
 
 ## What's proved
 
+The *last known page* is the total's count, or the current page if that's higher. Only pages up to it get links, and the rules that promise a link mean only those. Without an exact total, a reader can go past the count, and then the least room and the seeking room can grow. Where a rule asks whether links would fit, the room and the spacing of a button that's left out count as free.
+
 These hold for both kinds of row, with dead buttons kept or left out, and for every total, page, room and set of widths (proved.stet):
 
 - The current page is shown, and no other page is marked as current.
 - Page numbers strictly increase along the row.
 - A marker hides a single page only if that page's link is wider, and swapping them would overflow the room.
 - A marker takes less room than links to its pages would, unless it runs to an end that's unknown.
-- With an exact total and the same widths and room, each button has the same place and size on every page that has it.
+- With an exact total, each of a pager's buttons has the same size, and the same distance from the row's left edge, on every page that has it.
 - A button is left out just when you ask for that and it leads to no page. It then has no target and no width. If both buttons lead somewhere, the row is the same whether you ask or not.
 - Nothing overlaps, and the row fits any room that's at least the `least_room` of the last known page.
-- Links lead only to pages that are known to exist. The buttons move by one page, and lack a target only at the list's ends.
+- Links lead only to pages that are known to exist. The buttons move by one page, and lack a target only where the list is known to end.
 - Every page is shown or under a marker, unless no such row fits, when the current page stands alone.
 - No two markers are side by side. A marker's last page is known to exist, and it has none only if the list may continue.
-- The row takes all of its room, unless an exact total's pages all fit, when it shows them all and shrinks to them. A row that shrinks or overflows is narrower by a button that's left out, apart from page 1 as described above. The items are centered between the buttons, or the row's edge where one is left out, and `least_room` is just what the table of calls says.
-- Among the pages that are known to exist, no marker hides an end, a jump or the nearest hidden page on either side, if that page's link would fit in the row too. A jump is the nearest multiple of 5, 10, 20, 50, 100 and so on that's at least two pages away, on each side.
-
-Where a rule here or below asks whether links would fit in a row, the room and the spacing of a button that's left out count as free.
+- If an exact total's pages all fit, the row shows them all and shrinks to them. Any other row takes all of its room.
+- A row that shrinks or overflows gives back the room of a button that's left out, except on page 1 of exactly 3 pages or more.
+- The items are centered between the buttons, with the row's edge in place of one that's left out.
+- No marker hides page 1, the last known page, a jump or the nearest hidden page on either side, if that page's link would fit in the row too. A jump is the nearest multiple of 5, 10, 20, 50, 100 and so on that's at least two pages away, on each side.
 
 These hold for reading rows:
 
-- If the room would hold a row like `< 1 … [2347] … 5000 >` or `< 1 2 [3] … 5000 >`, page 1 and the last known page are both shown. With room for two more links, so are the current page's two neighbors.
-- After that, each size of jump in turn is shown on both sides, with two more neighbors for every three sizes, as far as the room is sure to hold them. Here and for the first neighbors, every link is counted as the list's widest, and every jump with a marker of its own.
+- If the room would hold a row like `< 1 … [2347] … 5000 >` or `< 1 2 [3] … 5000 >`, page 1 and the last known page are both shown. Without an exact total, it has to hold a final marker too, as in `< 1 … [2347] … 5000 … >`.
+- With room for two more of the list's widest link, the current page's two neighbors are shown too.
+- After that, the sizes of jump take turns, each on both sides, with two more neighbors for every three sizes. That's proved as far as the room would hold them if every link were the list's widest, and every jump needed a marker of its own.
 
 These hold for seeking rows (proved.stet and halving.stet):
 
 - No marker hides a halving link or a bound, if that page's link would fit in the row too.
-- In the seeking room, page 1 is shown, and each halving link is shown or reached by a button. Room for one more link and marker brings the last known page, another the upper bound and another the lower, again unless a button reaches that bound. With one less the forward halving link is still in reach, and with two less page 1 is still shown. Every link but page 1's is counted as the list's widest.
-- `halving_links` returns the pages that NOTES.md defines, with either kind of row, and `seeking_room` is just what the table of calls says.
+- In the `seeking_room` of the last known page, page 1 is shown, and each halving link is shown or reached by a button.
+- Call the room for the list's widest link and a marker, with their spacing, a *step*. One step more than the seeking room shows the last known page. With two the upper bound is shown or reached by a button, and with three so is the lower.
+- With one step less than the seeking room, the forward halving link is still shown or reached by a button. With two less, page 1 is still shown.
 
 These hold for every call of `clicks` (clicks.stet):
 
 - The rows' links and buttons do get a reader there in that many clicks, and no way is shorter.
-- With seeking rows, a total of exactly or at least N and the seeking room, the count between pages up to N is at most 4 for each digit of N, plus one.
+- With seeking rows, a total of exactly or at least N and a room of at least `seeking_room(widths, N)`, the count between pages up to N is at most 4 for each digit of N, plus one.
 - It fails with `NoSuchPage` just when one of the pages is outside the list, and names that page. Otherwise it fails just when it needs more than `max_rows` rows, and it never lays out more than that.
 
-It's also proved that `layout` and `halving_links` refuse only the pages outside the list, and that no call panics or runs forever, given enough memory.
+These are proved too:
+
+- `layout` and `halving_links` refuse only the pages outside the list.
+- `halving_links` returns the pages that NOTES.md defines. `least_room` and `seeking_room` are just what the table of calls says.
+- No call panics or runs forever, given enough memory.
+
+### Where the proofs stop
+
+The proofs cover the Stet code, and not the wrapper through which another language calls it. The wrapper refuses a number that it can't pass in, with `InvalidArgument` and not `NoSuchPage`. In Python that's one that doesn't fit in 64 bits, and in JavaScript it's NaN, a fraction or anything from 2^53 up. So if a page number comes from a URL, catch both.
+
+In a JavaScript build, `clicks` runs out of memory once its search has seen about 16 million pages, however much the machine has.
 
 ## What's only tested
 
@@ -141,4 +155,4 @@ It's also proved that `layout` and `halving_links` refuse only the pages outside
 - That with seeking rows, none of 5,000 pages is more than 14 clicks from page 1 in 30 columns.
 - The calls from Python, and how a row or a failure prints.
 
-A width, a room or a total that's outside its type's range is caught at run time, where you build it.
+A width, a room or a total that's outside its type's range is caught at run time. In Stet that's where you build it, and in Python it's when you pass it to a call.
