@@ -1,7 +1,7 @@
 # Notes
 
 ## Open questions
-- **May the next button move on page 1, when the previous one is left out?** The ticket lays a row out as if that button had never been part of it. Where an exact total's row shrinks to a short list or overflows its room, that would make page 1's row narrower than page 2's, and the next button would move as the reader clicked it. The ticket doesn't name rule 4, so we kept the rule: there, page 1's row is as wide as page 2's.
+None.
 
 ## Rules that always hold
 1. I can always see which page I'm on, and only that page is marked as current.
@@ -25,12 +25,16 @@
 ## Other rules
 - If the room can't hold the current page and the two buttons, the row overflows, and isn't refused. It takes `least_room`, which suits every page of the list, so that the buttons still don't move.
 - A button that's left out takes no room, and neither does the spacing beside it. The freed room goes to links in the usual order, and the items are centered between the row's edge and the spacing of the button that remains.
-- A row that shrinks to a short list, or overflows, is narrower by each button that's left out and its spacing. The exception is page 1 of exactly 3 pages or more, which is as wide as page 2, so that the next button doesn't move. Its links may use all of that width.
+- A row that shrinks to a short list, or overflows, is narrower by each button that's left out and its spacing. The exception is page 1 of exactly 3 pages or more, which is as wide as page 2, so that the next button doesn't move, even where that makes the row overflow. Its links may use all of that width.
+- So a short row may be narrower on its last page. A button keeps its distance from the row's left edge, and not from its center.
+- A row that can't account for the pages on both sides shows the current page alone, even if one marker would fit.
 - Clicks are counted on the pager's own rows, with or without dead buttons. The halving links, `least_room` and `seeking_room` don't depend on that choice.
 - The "same room" that a single page's link would fit in is the row's, and not just the marker's own width.
 - When the total is unknown, links lead only to pages that are known to exist, and the caller can say that there are at least so many. The next button alone goes further.
 - A reading row prefers the nearest neighbors to a jump, however narrow it is, though the buttons lead to the same pages.
-- `clicks` has no default limit, so it's always exact, though a list of billions of pages can use up the memory.
+- `clicks` has no default limit, so it's always exact, though a list of tens of millions of pages can use up the memory.
+- More room may cost more clicks.
+- Another language may refuse a number that it can't pass in with its own failure, and not with `NoSuchPage`.
 - Rows are meant to be short, so a row's time may grow with the square of its links.
 - The midpoint of two pages is the page strictly between them with the most trailing zeros. Of those it's the nearest to halfway, and on a tie the lower. With no page between, there's none.
 - The stretch from page 1 to the last known page is split at its midpoint, then each part at its own, and so on. A page's bounds are the pair that it's the midpoint of. Page 1 and the last known page have those two as their bounds.

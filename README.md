@@ -79,6 +79,8 @@ These are the clicks from page 1, measured to every page of the list, with the p
 | 5,000 | 120 columns | 5.1 | 9 | 4.7 | 7 |
 | 1,000,000 | 39 columns, the seeking room | 246,524 | 496,503 | 18 | 23 |
 
+More room may cost more clicks, with either kind of row. With reading rows of exactly 5,000 pages, page 2550 is 42 clicks from page 1 in 44 columns, and 66 in 45. So if you look for the narrowest room that's good enough, don't assume that the count only falls.
+
 With seeking rows and a total of exactly or at least N, any two pages up to N are at most 4 clicks apart for each digit of N, plus one. **That promise needs a room of at least `seeking_room(widths, N)`.** As the table shows, one pixel less can break it. Past the known pages, each page still takes a click.
 
 ## Leaving out dead buttons

@@ -45,6 +45,11 @@ test "a row stays inside a room that holds the list's widest page" {
   expect pager.layout(each(1, 444, 1000)).width == pager.room
 }
 
+test "a row that can't account for the pages on both sides shows the current page alone" {
+  expect "{in_columns(:exactly(5000), 13).layout(2347)}" == "< [2347] >"
+  expect "{in_columns(:exactly(5000), 14).layout(2347)}" == "< … [2347] … >"
+}
+
 test "a short list takes only the width that it needs" {
   row = in_columns(:exactly(3), 80).layout(each(1..=3))
   expect row.width == "< 1 [2] 3 >".size and row.items[0].x == 2

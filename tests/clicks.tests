@@ -12,6 +12,11 @@ test "a click can be on a link or on a button" {
   expect pager.clicks(1999, 1) == 1
 }
 
+test "more room may cost more clicks" {
+  expect in_columns(:exactly(5000), 44).clicks(1, 2550) == 42
+  expect in_columns(:exactly(5000), 45).clicks(1, 2550) == 66
+}
+
 test "past the known pages, each page takes a click" {
   expect in_columns(:unknown, 80).clicks(1, max_page) == max_page - 1
   expect in_columns(:at_least(500), 80).clicks(1, 510) == 11

@@ -98,6 +98,12 @@ test "so is that of a row that overflows" {
   expect pager.layout(1).next.x == 9 and pager.layout(2).next.x == 9
 }
 
+test "page 1 overflows its room rather than move the next button" {
+  (page, text) = each((1, "[1] … 5000 >"), (2, "< [2] >"))
+  row = Pager { ..phone, room: 150 }.layout(page)
+  expect "{row}" == text and row.width == 152 and row.next.x == 112
+}
+
 test "a short list gives back a button's room wherever that moves no other button" {
   expect omitting(:exactly(3)).layout(3).width == "< 1 2 [3]".size
   expect omitting(:exactly(2)).layout(each(1, 2)).width == "[1] 2 >".size
