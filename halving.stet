@@ -25,10 +25,12 @@ pub fn midpoint(lower: Page, upper: Page) -> Page? {
   page
 }
 
+// How many zeros a page number ends in.
+type ZeroCount = Int where 0 <= it < max_digits
+
 // Returns the most trailing zeros that a page between these two has.
-fn most_zeros(lower: Page, upper: Page) -> Size {
+fn most_zeros(lower: Page, upper: Page) -> ZeroCount {
   proved require upper - lower >= 2
-  claim result < max_digits
   claim round_pages(lower, upper, result) > 0 and round_pages(lower, upper, result + 1) == 0
 
   var zeros = 0, below: Int = lower, last = upper - 1
