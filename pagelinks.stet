@@ -143,9 +143,10 @@ fn Pager.row_at(self, current: Page) -> Row {
     // A short list gives back what it doesn't need, so that its buttons stay beside its links.
     proof all_labels_take_their_room(place, @widths)  // This saves a long search.
     shrunk = min(width, buttons_room + needed - @widths.spacing)
-    row.arrange(all_labels(place), place, buttons, @widths, shrunk)
+    row.arrange(all_labels(place), place, buttons, @widths, shrunk) else never
   } else {
-    row.arrange(choose_labels(place, @widths, room, @is_seeking), place, buttons, @widths, width)
+    labels = choose_labels(place, @widths, room, @is_seeking)
+    row.arrange(labels, place, buttons, @widths, width) else never
   }
 }
 

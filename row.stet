@@ -56,38 +56,51 @@ pub fn room_for_labels(buttons: Buttons, widths: Widths, row_width: Size) -> Int
   row_width - buttons.room(widths) + widths.spacing
 }
 
-// Puts the buttons at the row's edges, and centers the labels between them.
+// Puts the buttons at the row's edges, and centers the labels between them. Returns none if they
+// don't fit.
 pub fn arrange(
   labels: [Label],
   place: Place,
   buttons: Buttons,
   widths: Widths,
   row_width: Size,
-) -> Row {
+) -> Row? {
   proved require labels.size > 0
-  proved require buttons.has_previous or place.before() is none
-  proved require buttons.has_next or place.after() is none
-  proved require room_used(labels, widths) <= room_for_labels(buttons, widths, row_width) <= 1 << 56
-  claim result.labels() == labels
-  claim every item in result.items { item.width == item.label.width(widths) }
-  claim result.is_spaced_by(widths.spacing) and result.width == row_width
-  claim result.is_centered(widths.spacing)
-  claim buttons_of(result) == buttons and result.has_measured_buttons(widths)
-  claim result.previous.target == place.before() and result.next.target == place.after()
+  claim if room_used(labels, widths) <= room_for_labels(buttons, widths, row_width) <= 1 << 56 {
+    result is not none
+  }
 
-  spare = room_for_labels(buttons, widths, row_width) - total_advance(labels, widths)
-  start = spare / 2 + if buttons.has_previous { widths.previous + widths.spacing } else { 0 }
-  var items = List<Item>(), x = start
+  claim if result is some(row) {
+    row.labels() == labels
+      and (every item in row.items { item.width == item.label.width(widths) })
+      and row.is_spaced_by(widths.spacing)
+      and row.width == row_width
+      and row.is_centered(widths.spacing)
+      and buttons_of(row) == buttons
+      and row.has_measured_buttons(widths)
+      and row.previous.target == (if buttons.has_previous { place.before() } else { none })
+      and row.next.target == if buttons.has_next { place.after() } else { none }
+  }
+
+  room = try Size.of(room_for_labels(buttons, widths, row_width))
+  var items = List<Item>(), used = 0
+  items.reserve(labels.size)
   for at, label in labels {
-    invariant x == start + room_used(labels[..at], widths)
+    invariant used == room_used(labels[..at], widths) and used <= room
+    invariant every item in items { 0 <= item.x <= room }
     invariant if items.last() is some(last) {
-      items[0].x == start and x == last.x + last.width + widths.spacing
+      items[0].x == 0 and used == last.x + last.width + widths.spacing
     }
 
     width = label.width(widths)
-    items.push(Item { label, x, width })
-    x += width + widths.spacing
+    items.push(Item { label, x: used, width })
+    used += width + widths.spacing
+    if used > room { return none }
   }
+
+  spare = room - used
+  start = spare / 2 + if buttons.has_previous { widths.previous + widths.spacing } else { 0 }
+  for edit item in items { item.x += start }
 
   previous = if buttons.has_previous {
     Button { target: place.before(), x: 0, width: widths.previous }

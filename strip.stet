@@ -51,7 +51,7 @@ pub fn Strip.new(place: Place, widths: Widths, room: Size) -> Strip? {
   }
 
   labels = try split_gap(1, place.last(), :current(place.current), widths, room)
-  Strip { place, widths, room, labels, used: total_advance(labels, widths) }
+  Strip { place, widths, room, labels, used: total_advance(labels, widths, room) else never }
 }
 
 // Links to a page if it exists and the row would still fit. Returns whether the page is now shown.
@@ -83,7 +83,7 @@ pub fn Strip.offer(edit self, number: Int) -> ignorable Bool {
   spec before = self
   rest = @used - (@widths.gap + @widths.spacing)
   parts = split_gap(first, last, :link(number), @widths, @room - rest) else return false
-  @used = rest + total_advance(parts, @widths)
+  @used = rest + (total_advance(parts, @widths, @room) else never)
   @labels.replace_range(at, at + 1, parts)
   proof refused_pages_stay_refused(before, self, first, last, number)
   true
