@@ -21,6 +21,7 @@ None.
 15. When I ask for dead buttons, which have no target, to be left out, every button in the row leads to a page, and no button that leads to a page is missing.
 16. If I don't ask for that, dead buttons keep their place, and my rows and click counts are as they were, with no loss of speed. Nor does asking change a row whose buttons both lead somewhere.
 17. In a host language whose fields have no defaults, I may have to name a new setting, so long as README.md says so. That's the one exception to rules 14 and 16.
+18. My program can say that it must not panic and must terminate, make any of the package's calls, and still be released, with no proof of my own.
 
 ## Other rules
 - If the room can't hold the current page and the two buttons, the row overflows, and isn't refused. It takes `least_room`, which suits every page of the list, so that the buttons still don't move.

@@ -41,11 +41,12 @@ pub fn choose_labels(place: Place, widths: Widths, room: Size, is_seeking: Bool)
 
 // One pass is enough, since a link that's refused never fits later.
 fn fill(edit strip: Strip, is_seeking: Bool) {
-  proved require strip.is_bare()
   claim strip.grew_from(old strip)
   claim has_no_needless_gap(strip.labels, strip.widths, strip.room)
   claim has_all_that_fit(strip.labels, strip.place, strip.widths, strip.room)
-  claim suits_its_kind(strip.labels, strip.place, strip.widths, strip.room, is_seeking)
+  claim if (old strip).is_bare() {
+    suits_its_kind(strip.labels, strip.place, strip.widths, strip.room, is_seeking)
+  }
 
   ranked = strides(strip.place.furthest)
   var neighbors = Neighbors { first: strip.place.current, last: strip.place.current }
@@ -56,7 +57,7 @@ fn fill(edit strip: Strip, is_seeking: Bool) {
   offer_links(edit strip, edit neighbors, ranked)
   strip.fill_single_gaps()
 
-  proof if is_seeking {
+  proof if is_seeking and (old strip).is_bare() {
     seeking_rules_outlast_later_links(with_far_pages, strip, neighbors)
   }
 
@@ -68,10 +69,9 @@ fn fill(edit strip: Strip, is_seeking: Bool) {
 fn offer_ends(edit strip: Strip) {
   spec needed = room_for_ends(old strip.place, old strip.widths)
 
-  proved require strip.is_bare()
   claim strip.grew_from(old strip)
   claim strip.is_done_with(1) and strip.is_done_with(strip.place.furthest)
-  claim if needed <= strip.room {
+  claim if (old strip).is_bare() and needed <= strip.room {
     strip.shows(1) and strip.shows(strip.place.furthest) and strip.used <= needed
   }
 
@@ -80,7 +80,7 @@ fn offer_ends(edit strip: Strip) {
   strip.offer(1)
   proof hidden_page_has_a_marker(strip, strip.place.furthest)
   prove every label in strip.labels {
-    if label.hides(strip.place.furthest) {
+    if (old strip).is_bare() and label.hides(strip.place.furthest) {
       label is :gap(first, last) and first == strip.place.current + 1 and last == strip.place.last()
     }
   }
@@ -90,11 +90,12 @@ fn offer_ends(edit strip: Strip) {
 
 // Offers the ways down to a page, and then the bounds, by which a reader can climb back out.
 fn offer_ends_and_halves(edit strip: Strip) {
-  proved require strip.is_bare()
   claim strip.grew_from(old strip)
   claim strip.is_done_with(1) and strip.is_done_with(strip.place.furthest)
   claim is_done_with_halves(strip)
-  claim keeps_seeking_order(strip.labels, strip.place, strip.widths, strip.room)
+  claim if (old strip).is_bare() {
+    keeps_seeking_order(strip.labels, strip.place, strip.widths, strip.room)
+  }
 
   bounds = bounds_of(strip.place.current, strip.place.furthest)
   links = bounds.links_from(strip.place.current)

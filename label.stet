@@ -97,8 +97,14 @@ pub spec fn Label.hides(self, page: Int) -> Bool {
   self is :gap(_, _) and @first_page() <= page <= @last_page()
 }
 
+// A `proved require` uses this, so it mustn't call code such as `first_page` (see pagelinks.stet).
 pub spec fn is_shown(labels: [Label], page: Int) -> Bool {
-  any label in labels { label is not :gap(_, _) and label.first_page() == page }
+  any label in labels {
+    match label {
+      :link(shown) | :current(shown) => shown == page
+      :gap(_, _) => false
+    }
+  }
 }
 
 // The least room for the pages from `first` to `last`: a marker's, or else that of all their links.

@@ -4,6 +4,8 @@ pub module
 
 part clicks, proofs/clicks, proofs/seeking
 
+// A caller who says one of these proves it again, and can't if any `proved require` on the way
+// calls ordinary code, even through a spec function. slow/callers.sh tries that.
 must not panic
 must terminate
 

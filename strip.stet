@@ -114,7 +114,8 @@ fn split_gap(first: Page, last: Page?, shown: Label, widths: Widths, room: Size)
   spec number = shown.first_page()
   spec needed = shown.advance(widths) + room_beside(number, first, last, widths)
 
-  proved require shown is not :gap(_, _) and first <= number <= (last else (max_page - 1))
+  proved require (shown is :link(page) | :current(page))
+    and first <= page <= (last else (max_page - 1))
   claim (result is none) == (needed > room)
   claim if result is some(parts) {
     room_used(parts, widths) == needed

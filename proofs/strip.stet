@@ -102,4 +102,16 @@ pub proof fn done_pages_are_shown_if_they_fit(strip: Strip) {
 
 pub proof fn hidden_page_has_a_marker(strip: Strip, page: Page) {
   claim strip.shows(page) or any label in strip.labels { label.hides(page) }
+
+  if page <= strip.place.furthest { some_label_has_the_page(strip.labels, page) }
+}
+
+proof fn some_label_has_the_page(labels: [Label], page: Page) {
+  require is_unbroken(labels), labels.size > 0
+  require labels[0].first_page() <= page <= labels[labels.size - 1].last_page()
+  claim any label in labels { label.first_page() <= page <= label.last_page() }
+
+  if page < labels[labels.size - 1].first_page() {
+    some_label_has_the_page(labels[..labels.size - 1], page)
+  }
 }
