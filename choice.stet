@@ -61,6 +61,7 @@ fn fill(edit strip: Strip, is_seeking: Bool) {
     seeking_rules_outlast_later_links(with_far_pages, strip, neighbors)
   }
 
+  // Every neighbor and jump has been offered, so those that are still hidden don't fit.
   proof no_neighbor_fits(neighbors, strip)
   proof no_jump_fits(ranked, strip)
   proof done_pages_are_shown_if_they_fit(strip)

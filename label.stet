@@ -165,6 +165,6 @@ pub proof fn shown_page_is_not_hidden(labels: [Label], page: Int) {
   prove every j in 0..labels.size {
     every i in 0..j { labels[i].last_page() < labels[j].first_page() }
   } by {
-    unbroken_labels_increase(labels, i, j)
+    unbroken_labels_increase(labels, i, j)  // Each starts just after the one before it.
   }
 }

@@ -56,6 +56,7 @@ proof fn ends_take_more_than_the_start(place: Place, widths: Widths) {
   // Each end splits the gap on its own side.
   if current > 1 { splitting_saves_nothing(1, 1, current - 1, widths) }
   if current < furthest {
+    // If the list may continue, this gap goes on past the last known page.
     splitting_saves_nothing(current + 1, furthest, place.last(), widths)
   }
 }

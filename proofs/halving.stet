@@ -30,8 +30,6 @@ proof fn nearest_roundest_page_is_the_midpoint(page: Int, lower: Page, upper: Pa
 
   claim lower < page < upper and is_midpoint(page, lower, upper)
 
-  prove lower < page < upper and page % unit == 0
-  prove lower + upper - unit <= 2 * page < lower + upper + unit
   zeros_mean_a_multiple(page, zeros)
   prove every other in lower + 1..upper {
     other == page or outranks(page, other, lower + upper)

@@ -84,9 +84,6 @@ proof fn refused_pages_stay_refused(
       runs_add_up(page + 1, other, last else max_page, widths)
       splitting_saves_nothing(first, page, other - 1, widths)
     }
-
-    unfold before.refuses(other)
-    unfold after.refuses(other)
   }
 }
 
