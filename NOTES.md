@@ -33,10 +33,9 @@ None.
 - The "same room" that a single page's link would fit in is the row's, and not just the marker's own width.
 - When the total is unknown, links lead only to pages that are known to exist, and the caller can say that there are at least so many. The next button alone goes further.
 - A reading row prefers the nearest neighbors to a jump, however narrow it is, though the buttons lead to the same pages.
-- `clicks` has no default limit, so it's always exact, though a list of tens of millions of pages can use up the memory.
+- `clicks` has no default limit, so it's always exact, though a long enough list can use up the memory.
 - More room may cost more clicks.
 - Another language may refuse a number that it can't pass in with its own failure, and not with `NoSuchPage`.
-- Rows are meant to be short, so a row's time may grow with the square of its links.
 - The midpoint of two pages is the page strictly between them with the most trailing zeros. Of those it's the nearest to halfway, and on a tie the lower. With no page between, there's none.
 - The stretch from page 1 to the last known page is split at its midpoint, then each part at its own, and so on. A page's bounds are the pair that it's the midpoint of. Page 1 and the last known page have those two as their bounds.
 - A page's halving links are the midpoint of it and its lower bound (back), and of it and its upper bound (forward). They don't depend on the room or the kind of row, and a page that a button reaches counts.

@@ -54,7 +54,24 @@ Pages run from 1 to 2^53 - 1. `layout`, `clicks` and `halving_links` take any In
 
 **The room** includes the buttons, which sit at its edges with the rest centered between them. If an exact total's pages all fit, the row shrinks to them. If neither markers nor links can cover the other pages in that room, the current page stands alone. Below `least_room`, the row overflows so that the current page is still shown, and `row.width` is then above `room`. A row that leaves out a button may need less.
 
-**Speed.** An ordinary row of either kind takes a few microseconds, or about 10 in the longest list, though one of 100,000 links takes up to 3 s, and that grows with the square. `clicks` may lay out most of the list's rows, which takes about 10 ms for 5,000 pages, 4 s for a million, and a minute and 300 MB for ten million. Nothing limits that unless you pass `max_rows`, and then it fails with `SearchTooLong` where it would need more. It needs at most one row for each page that's fewer clicks away than `to`.
+**Speed.** These times are examples, and not limits. They're from a release build on one machine, with reading rows and dead buttons kept. Pixels are the widths above, and columns are `terminal_widths`.
+
+| Call | Total | Room | Time |
+|-|-|-|-:|
+| `layout`, around page 2500 | exactly 5,000 | 60 columns or 640 pixels | 2 µs |
+| `layout`, around page 4 × 10^15 | exactly 2^53 - 1 | 120 columns | 9 µs |
+| `layout(100000)` | exactly 100,000 | 2,147,483,647 columns | 10 ms |
+| `layout(100000)` | at least 100,000 | 2,147,483,647 columns | 3 s |
+| `layout(200000)` | at least 200,000 | 2,147,483,647 columns | 19 s |
+| `clicks(1, 3777)` | exactly 5,000 | 640 pixels | 5 ms |
+| `clicks(1, 777777)` | exactly 1,000,000 | 640 pixels | 2 s |
+| `clicks(1, 777777)` | exactly 1,000,000 | 1,920 pixels | 6 s |
+| `clicks(1, 7777777)` | exactly 10,000,000 | 640 pixels | 25 s, in 140 MB |
+| `clicks(1, 7777777)` | exactly 10,000,000 | 1,920 pixels | 65 s, in 230 MB |
+
+The largest room is no way to ask for "no limit". A row fills its room with links, and its time can grow with the square of their number, or worse. Rows are meant to be short, so pass the room that you really have.
+
+`clicks` may lay out most of the list's rows, and a wider room makes each of them dearer. Nothing limits the search unless you pass `max_rows`, and then it fails with `SearchTooLong` where it would need more. It needs at most one row for each page that's fewer clicks away than `to`.
 
 ## Reading or seeking
 
