@@ -160,6 +160,8 @@ These are proved too:
 - `halving_links` returns the pages that NOTES.md defines. `least_room` and `seeking_room` are just what the table of calls says.
 - No call panics or runs forever, given enough memory.
 
+So your program can say `must not panic`, `must terminate` or both, and make any call, with no proof of its own. Its release proves that of the package again, which can take a minute the first time. `stet add` may still mention an unproved guard and three loops, since it counts those without the package's claims.
+
 ### Where the proofs stop
 
 The proofs cover the Stet code, and not the wrapper through which another language calls it. The wrapper refuses a number that it can't pass in, with `InvalidArgument` and not `NoSuchPage`. In Python that's one that doesn't fit in 64 bits, and in JavaScript it's NaN, a fraction or anything from 2^53 up. So if a page number comes from a URL, catch both.
@@ -172,6 +174,7 @@ In a JavaScript build, `clicks` runs out of memory once its search has seen abou
 - That a row without a dead button has just the items and positions that it would if that button had never been part of it, apart from page 1 of exactly 3 pages or more (tests/dead_buttons.tests).
 - That with reading rows, a sample of pages in a list of 5,000 are at most 20 clicks apart in 60 columns, and 10 in 120. Narrower rows have few jumps or none, so it can take 80 clicks in 40 columns, and 2,400 in 30.
 - That with seeking rows, none of 5,000 pages is more than 14 clicks from page 1 in 30 columns.
+- That a program with those `must` lines can be released, for each call that the package offers. slow/callers.sh tries that. `stet test` doesn't run it, so run it yourself after a change to the code or its proofs.
 - The calls from Python, and how a row or a failure prints.
 
 A width, a room or a total that's outside its type's range is caught at run time. In Stet that's where you build it, and in Python it's when you pass it to a call.

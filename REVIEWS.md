@@ -1,5 +1,7 @@
 # Reviews
 
+All eight questions below are closed. Since question 7, a program with either `must` line can use the package, and since 2 and 3, README.md says what each time was measured on. The owner settled the rest as the package behaves, and NOTES.md has those rules.
+
 ## 2027-01-08, at ce6982e: no bug found
 
 ### What was tried
