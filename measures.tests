@@ -1,3 +1,5 @@
+import arrays
+
 const proportional = Widths { ..terminal_widths, digits: [9, 5, 8, 8, 10, 8, 8, 7, 9, 8] }
 
 test "a link is as wide as its own digits" {
@@ -21,11 +23,19 @@ test "the widest link is to a page that's in the list" {
   expect proportional.widest_link(max_page) == proportional.link(4_444_444_444_444_444)
 }
 
-type Small = Int where 1 <= it <= 9
+type OneToNine = Int where 1 <= it <= 9
 
-test "the widest link is the one that trying every page finds" (digits: [Small; 10], comma: Small) {
-  var widths = Widths { ..terminal_widths, thousands_separator: comma - 1 }, widest = 0
-  for digit, width in digits { widths.digits[digit] = width }
+test "the widest link is the one that trying every page finds" (
+  digits: [OneToNine; 10],
+  comma: OneToNine,
+) {
+  widths = Widths {
+    ..terminal_widths,
+    digits: arrays.map(digits, width => DigitWidth(width)),
+    thousands_separator: comma - 1,
+  }
+
+  var widest = 0
   for last in 1..=11_000 {
     widest = max(widest, widths.link(last))
     expect widths.widest_link(last) == widest

@@ -1,17 +1,7 @@
-fn in_columns(total: Total, room: Width) -> Pager { Pager { total, widths: terminal_widths, room } }
-
-const pixels = Widths {
-  digits: [9, 5, 8, 8, 10, 8, 8, 7, 9, 8],
-  padding: 12,
-  current_extra: 2,
-  gap: 14,
-  previous: 60,
-  next: 40,
-  spacing: 4,
-}
+import ./tests/helpers { in_columns, proportional_pixels }
 
 test "the buttons are at the edges, and the rest is centered between them" {
-  expect Pager { total: :exactly(90), widths: pixels, room: 240 }.layout(41) == Row {
+  expect Pager { total: :exactly(90), widths: proportional_pixels, room: 240 }.layout(41) == Row {
     previous: Button { target: 40, x: 0, width: 60 },
     items: [
       Item { label: :link(1), x: 70, width: 17 },
@@ -40,7 +30,7 @@ test "with too little room, the row overflows by the same amount on every page" 
 
 test "a row stays inside a room that holds the list's widest page" {
   // That's page 444, at 44 wide. Page 4444 would be wider than 1000, but it isn't in the list.
-  narrow_zero = Widths { ..pixels, digits: [8, 5, 8, 8, 10, 8, 8, 7, 9, 8] }
+  narrow_zero = Widths { ..proportional_pixels, digits: [8, 5, 8, 8, 10, 8, 8, 7, 9, 8] }
   pager = Pager { total: :exactly(1000), widths: narrow_zero, room: 60 + 4 + 44 + 4 + 40 }
   expect pager.layout(each(1, 444, 1000)).width == pager.room
 }

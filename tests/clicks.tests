@@ -1,8 +1,7 @@
 import pagelinks {
   NoSuchPage, Pager, SearchTooLong, Total, Width, Widths, max_page, terminal_widths,
 }
-
-fn in_columns(total: Total, room: Width) -> Pager { Pager { total, widths: terminal_widths, room } }
+import ./helpers { OneToSix, in_columns, with_digits }
 
 test "a click can be on a link or on a button" {
   pager = in_columns(:exactly(5000), 80)
@@ -73,10 +72,7 @@ test "every count in a small list is the shortest path" {
   }
 }
 
-type Small = Int where 1 <= it <= 6
-type SmallPage = Int where 1 <= it <= 60
-
-test "so is every count where dead buttons are left out" {
+test "every count is the shortest path where dead buttons are left out" {
   (total, last) = each((Total.exactly(45), 45), (Total.at_least(25), 90))
   widths = Widths { ..terminal_widths, previous: 6, next: 4 }
   room = each(0, 21, 29, 39)
@@ -87,14 +83,15 @@ test "so is every count where dead buttons are left out" {
   }
 }
 
-test "uneven widths give the shortest path too" (
-  digits: [Small; 10],
-  gap: Small,
+type PageUpTo60 = Int where 1 <= it <= 60
+
+test "every count is the shortest path with uneven widths" (
+  digits: [OneToSix; 10],
+  gap: OneToSix,
   room: u8,
-  from: SmallPage,
+  from: PageUpTo60,
 ) {
-  var widths = Widths { ..terminal_widths, gap }
-  for digit, width in digits { widths.digits[digit] = width }
+  widths = Widths { ..with_digits(digits), gap }
   pager = Pager { total: :exactly(60), widths, room }
   best = clicks_table(pager, 60)
   for to in 1..=60 { expect pager.clicks(from, to) == best[from][to] }

@@ -3,25 +3,25 @@
 import pagelinks {
   Button, Item, NoSuchPage, Pager, SearchTooLong, Total, Width, Widths, max_page, terminal_widths,
 }
-
-fn keeping(total: Total = :exactly(5000), room: Width = 30) -> Pager {
-  Pager { total, widths: terminal_widths, room }
-}
+import ./helpers { in_columns, readme_pixels }
 
 fn omitting(total: Total = :exactly(5000), room: Width = 30) -> Pager {
-  Pager { ..keeping(total, room), omits_dead_buttons: true }
+  Pager { ..in_columns(total, room), omits_dead_buttons: true }
 }
 
-// These are the widths in README.md.
-const pixels = Widths { digits: [8; 10], gap: 14, previous: 60, next: 40, padding: 12, spacing: 4 }
-const phone = Pager { total: :exactly(5000), widths: pixels, room: 375, omits_dead_buttons: true }
+const phone = Pager {
+  total: :exactly(5000),
+  widths: readme_pixels,
+  room: 375,
+  omits_dead_buttons: true,
+}
 
 test "on page 1, links get the previous button's room" {
   row = omitting().layout(1)
   expect "{row}" == "[1] 2 3 4 … 10 … 100 … 5000 >" and row.width == 30 and row.items[0].x == 0
   expect row.previous == Button { target: none, x: 0, width: 0, is_left_out: true }
   expect row.next == Button { target: 2, x: 29, width: 1 }
-  expect "{keeping().layout(1)}" == "< [1] 2 3 … 10 … 100 … 5000 >"
+  expect "{in_columns().layout(1)}" == "< [1] 2 3 … 10 … 100 … 5000 >"
 }
 
 test "on the last page, links get the next button's room" {
@@ -30,13 +30,13 @@ test "on the last page, links get the next button's room" {
   expect row.items[0].x == 2 and row.items.last()?.x == 23
   expect row.previous == Button { target: 4999, x: 0, width: 1 }
   expect row.next == Button { target: none, x: 30, width: 0, is_left_out: true }
-  expect "{keeping().layout(5000)}" == "< 1 … 4900 … 4999 [5000] >"
+  expect "{in_columns().layout(5000)}" == "< 1 … 4900 … 4999 [5000] >"
 }
 
 test "a page whose buttons both lead somewhere has the same row either way" {
   expect "{omitting().layout(2)}" == "< 1 [2] 3 … 10 … 100 … 5000 >"
   page = each(2, 2347, 4999)
-  expect omitting().layout(page) == keeping().layout(page)
+  expect omitting().layout(page) == in_columns().layout(page)
 }
 
 test "a page that isn't in the list is still refused" {
@@ -77,7 +77,7 @@ test "a list of one page has neither button" {
 
 test "a button with no width is only left out if it's dead and the caller asks" {
   widths = Widths { ..terminal_widths, previous: 0, next: 0 }
-  expect "{Pager { ..keeping(:exactly(2)), widths }.layout(1)}" == "< [1] 2 >"
+  expect "{Pager { ..in_columns(:exactly(2)), widths }.layout(1)}" == "< [1] 2 >"
   expect "{Pager { ..omitting(:exactly(2)), widths }.layout(1)}" == "[1] 2 >"
 }
 
@@ -87,13 +87,13 @@ test "a short list's next button is in the same place on page 1 as on page 2" {
   expect first.next.x == 10 and second.next.x == 10
 }
 
-test "so is that of a list whose pages only all fit without a button" {
+test "the next button doesn't move in a list whose pages only all fit without a button" {
   pager = omitting(:exactly(9), 22)
   expect "{pager.layout(1)}" == "[1] 2 3 4 5 6 7 8 9 >" and pager.layout(1).next.x == 21
   expect "{pager.layout(2)}" == "< 1 [2] 3 4 5 6 … 9 >" and pager.layout(2).next.x == 21
 }
 
-test "so is that of a row that overflows" {
+test "the next button doesn't move in a row that overflows" {
   pager = omitting(room: each(0, 8, 9))
   expect pager.layout(1).next.x == 9 and pager.layout(2).next.x == 9
 }
@@ -114,14 +114,14 @@ test "a row doesn't overflow for a button that it leaves out, unless another wou
   expect omitting(:unknown, each(0, 5)).layout(1).width == "[1] >".size
 }
 
-type Small = Int where 0 <= it <= 6
+type ZeroToSix = Int where 0 <= it <= 6
 
 // The model keeps the dead button, but gives it no width, and adds its spacing to the room.
 test "a row is laid out as if the button had never been part of it" (
-  previous: Small,
-  next: Small,
-  gap: Small,
-  spacing: Small,
+  previous: ZeroToSix,
+  next: ZeroToSix,
+  gap: ZeroToSix,
+  spacing: ZeroToSix,
   is_seeking: Bool,
 ) {
   widths = Widths { ..terminal_widths, previous, next, gap, spacing }
@@ -172,5 +172,5 @@ test "counting clicks has the same limit and failures" {
 
 test "the halving links don't depend on the buttons" {
   page = each(1, 2300, 5000)
-  expect omitting().halving_links(page) == keeping().halving_links(page)
+  expect omitting().halving_links(page) == in_columns().halving_links(page)
 }

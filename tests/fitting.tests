@@ -1,6 +1,7 @@
 // Tries many sets of widths, to see that no end, neighbor or jump is left out where it would fit.
 
 import pagelinks { Pager, Total, Widths, terminal_widths }
+import ./helpers { OneToSix, with_digits }
 
 // The width of a row that shows these pages, with a marker wherever any are skipped.
 fn width_with(pager: Pager, pages: Set<Int>) -> Int {
@@ -55,18 +56,16 @@ test "nothing that fits is left out, however wide the marker is" {
   }
 }
 
-type Small = Int where 1 <= it <= 6
-type SmallPage = Int where 1 <= it <= 3000
+type PageUpTo3000 = Int where 1 <= it <= 3000
 
 test "nothing that fits is left out with uneven widths" (
-  digits: [Small; 10],
-  gap: Small,
-  spacing: Small,
-  one: SmallPage,
-  other: SmallPage,
+  digits: [OneToSix; 10],
+  gap: OneToSix,
+  spacing: OneToSix,
+  one: PageUpTo3000,
+  other: PageUpTo3000,
 ) {
-  var widths = Widths { ..terminal_widths, gap: gap * 3, spacing: spacing - 1 }
-  for digit, width in digits { widths.digits[digit] = width }
+  widths = Widths { ..with_digits(digits), gap: gap * 3, spacing: spacing - 1 }
   (current, last) = (min(one, other), max(one, other))
   for total in [Total.exactly(last), Total.at_least(last)] {
     for room in 0..=250 {

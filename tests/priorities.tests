@@ -3,6 +3,7 @@
 
 import pagelinks { Pager, Total, Widths, least_room, terminal_widths }
 import ./halving_model { Halving, modeled_halvings }
+import ./helpers { OneToSix, with_digits }
 
 data Sketch { words: List<Text> = [], width: Int = 0 }
 
@@ -128,17 +129,14 @@ const lists: List<(List<Halving>, List<Int>)> = [
   (modeled_halvings(5000), [100, 10, 1000, 50, 5, 500, 200, 20, 2000]),
 ]
 
-type Small = Int where 1 <= it <= 6
-
 test "the room goes to pages in their order with uneven widths" (
-  digits: [Small; 10],
-  gap: Small,
-  spacing: Small,
+  digits: [OneToSix; 10],
+  gap: OneToSix,
+  spacing: OneToSix,
   offset: u16,
   is_exact: Bool,
 ) {
-  var widths = Widths { ..terminal_widths, gap: gap * gap, spacing: spacing - 1 }
-  for digit, width in digits { widths.digits[digit] = width }
+  widths = Widths { ..with_digits(digits), gap: gap * gap, spacing: spacing - 1 }
   for (halvings, strides) in lists {
     last = halvings.size
     current = offset % last + 1
@@ -153,16 +151,15 @@ test "the room goes to pages in their order with uneven widths" (
 }
 
 test "the room of a button that's left out goes to pages in their order" (
-  digits: [Small; 10],
-  gap: Small,
-  spacing: Small,
-  previous: Small,
-  next: Small,
+  digits: [OneToSix; 10],
+  gap: OneToSix,
+  spacing: OneToSix,
+  previous: OneToSix,
+  next: OneToSix,
   is_exact: Bool,
   is_seeking: Bool,
 ) {
-  var widths = Widths { ..terminal_widths, gap: gap * gap, spacing: spacing - 1, previous, next }
-  for digit, width in digits { widths.digits[digit] = width }
+  widths = Widths { ..with_digits(digits), gap: gap * gap, spacing: spacing - 1, previous, next }
   for (halvings, strides) in lists {
     last = halvings.size
     total = if is_exact { Total.exactly(last) } else { Total.at_least(last) }

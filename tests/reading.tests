@@ -1,18 +1,9 @@
 // What a reader would notice, apart from the rules that are proved: whether the room is well spent.
 
 import pagelinks { Pager, Row, Widths, max_page, terminal_widths }
+import ./helpers { proportional_pixels }
 
-const pixels = Widths {
-  digits: [9, 5, 8, 8, 10, 8, 8, 7, 9, 8],
-  thousands_separator: 3,
-  padding: 12,
-  min_link: 28,
-  current_extra: 2,
-  gap: 14,
-  previous: 60,
-  next: 40,
-  spacing: 4,
-}
+const with_commas = Widths { ..proportional_pixels, thousands_separator: 3, min_link: 28 }
 
 fn shown_pages(row: Row) -> List<Int> {
   row.items.filter_map(item => if item.label is :link(page) | :current(page) {
@@ -24,7 +15,7 @@ fn shown_pages(row: Row) -> List<Int> {
 
 test "on every page of a long list, the room is full of ends, neighbors and round pages" {
   (widths, room) =
-    each((terminal_widths, 40), (terminal_widths, 100), (pixels, 480), (pixels, 1200))
+    each((terminal_widths, 40), (terminal_widths, 100), (with_commas, 480), (with_commas, 1200))
   pager = Pager { total: :exactly(4321), widths, room }
   for current in 1..=4321 {
     row = pager.layout(current)

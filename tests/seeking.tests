@@ -5,20 +5,14 @@ import pagelinks {
   seeking_room, terminal_widths,
 }
 import ./halving_model { modeled_halvings }
-
-fn reading(total: Total = :exactly(5000), room: Width = 30) -> Pager {
-  Pager { total, widths: terminal_widths, room }
-}
+import ./helpers { OneToSix, in_columns, readme_pixels, with_digits }
 
 fn seeking(total: Total = :exactly(5000), room: Width = 30) -> Pager {
-  Pager { ..reading(total, room), is_seeking: true }
+  Pager { ..in_columns(total, room), is_seeking: true }
 }
 
-// These are the widths in README.md.
-const pixels = Widths { digits: [8; 10], gap: 14, previous: 60, next: 40, padding: 12, spacing: 4 }
-
 test "a page has a halving link on each side that has pages left to search" {
-  pager = Pager { ..reading(room: each(0, 30, 200)), is_seeking: each(false, true) }
+  pager = Pager { ..in_columns(room: each(0, 30, 200)), is_seeking: each(false, true) }
   expect pager.halving_links(1) == HalvingLinks { back: none, forward: 3000 }
   expect pager.halving_links(2300) == HalvingLinks { back: 2250, forward: 2400 }
   expect pager.halving_links(2347) == HalvingLinks { back: 2346, forward: 2348 }
@@ -26,28 +20,28 @@ test "a page has a halving link on each side that has pages left to search" {
 }
 
 test "the shortest and the longest lists are halved too" {
-  expect reading(:exactly(each(0, 1, 2))).halving_links(1)
+  expect in_columns(:exactly(each(0, 1, 2))).halving_links(1)
     == HalvingLinks { back: none, forward: none }
-  expect reading(:exactly(max_page)).halving_links(1)
+  expect in_columns(:exactly(max_page)).halving_links(1)
     == HalvingLinks { back: none, forward: 5_000_000_000_000_000 }
 }
 
 test "without an exact total, halving stops at the last known page" {
-  expect reading(:at_least(1000)).halving_links(500) == HalvingLinks { back: 300, forward: 700 }
-  expect reading(each(Total.unknown, Total.at_least(1000))).halving_links(2347)
+  expect in_columns(:at_least(1000)).halving_links(500) == HalvingLinks { back: 300, forward: 700 }
+  expect in_columns(each(Total.unknown, Total.at_least(1000))).halving_links(2347)
     == HalvingLinks { back: 1000, forward: none }
 }
 
 test "a page that isn't in the list has no halving links" {
-  expect reading().halving_links(0) fails NoSuchPage { number: 0 }
-  expect reading().halving_links(5001) fails NoSuchPage { number: 5001 }
-  expect reading(:unknown).halving_links(max_page + 1) fails NoSuchPage { .. }
+  expect in_columns().halving_links(0) fails NoSuchPage { number: 0 }
+  expect in_columns().halving_links(5001) fails NoSuchPage { number: 5001 }
+  expect in_columns(:unknown).halving_links(max_page + 1) fails NoSuchPage { .. }
 }
 
 test "every page has the halving links that splitting the whole list gives it" {
   last = each(each(1..=130), 999, 1000, 1001, 5000, 12_345)
   for at, modeled in modeled_halvings(last) {
-    links = reading(:exactly(last)).halving_links(at + 1)
+    links = in_columns(:exactly(last)).halving_links(at + 1)
     expect links.back == modeled.back and links.forward == modeled.forward
   }
 }
@@ -65,8 +59,8 @@ test "each row on the way down to a page halves what's left, and the buttons sta
 }
 
 test "a caller who doesn't ask for seeking gets reading rows" {
-  expect "{reading().layout(2500)}" == "< 1 … [2500] 2501 … 5000 >"
-  expect reading().clicks(1, 2500) == 2401
+  expect "{in_columns().layout(2500)}" == "< 1 … [2500] 2501 … 5000 >"
+  expect in_columns().clicks(1, 2500) == 2401
 }
 
 test "the room goes to page 1, the halving links, the last page and then the bounds" {
@@ -83,7 +77,7 @@ test "the room goes to page 1, the halving links, the last page and then the bou
 
 test "a halving link that a button reaches waits for its turn as a neighbor" {
   expect "{seeking().layout(2347)}" == "< 1 … [2347] … 2350 … 5000 >"
-  expect "{Pager { ..seeking(), widths: pixels, room: 375 }.layout(2347)}"
+  expect "{Pager { ..seeking(), widths: readme_pixels, room: 375 }.layout(2347)}"
     == "< 1 … [2347] 2348 … 2350 … 5000 >"
 }
 
@@ -97,7 +91,7 @@ test "without an exact total, a seeking row halves the pages that are known" {
 test "a seeking row shrinks to a short list, and overflows a room that's too small" {
   row = seeking(:exactly(7)).layout(4)
   expect "{row}" == "< 1 2 3 [4] 5 6 7 >" and row.width == 19
-  expect seeking(room: 0).layout(2500) == reading(room: 0).layout(2500)
+  expect seeking(room: 0).layout(2500) == in_columns(room: 0).layout(2500)
 }
 
 test "clicks are counted on the pager's own kind of row" {
@@ -110,7 +104,8 @@ test "clicks are counted on the pager's own kind of row" {
 
 test "the seeking room holds page 1, the current page and both halving links" {
   (pages, columns, wide) = each((0, 21, 272), (1, 21, 272), (5000, 30, 344), (1_000_000, 39, 416))
-  expect seeking_room(terminal_widths, pages) == columns and seeking_room(pixels, pages) == wide
+  expect seeking_room(terminal_widths, pages) == columns
+    and seeking_room(readme_pixels, pages) == wide
 }
 
 // Returns the most clicks that it takes to get from one page to another that has a row here.
@@ -142,19 +137,17 @@ test "none of 5,000 pages is more than 14 clicks from page 1" {
   expect most_clicks(first_rows(seeking(), 5000), 1) == 14
 }
 
-type Small = Int where 1 <= it <= 6
-type SmallPage = Int where 1 <= it <= 1200
+type PageUpTo1200 = Int where 1 <= it <= 1200
 
 test "with the seeking room, pages are 4 clicks apart for each digit, plus one" (
-  digits: [Small; 10],
-  gap: Small,
-  extra: Small,
-  one: SmallPage,
-  other: SmallPage,
+  digits: [OneToSix; 10],
+  gap: OneToSix,
+  extra: OneToSix,
+  one: PageUpTo1200,
+  other: PageUpTo1200,
   is_exact: Bool,
 ) {
-  var widths = Widths { ..terminal_widths, gap: gap * gap - 1 }
-  for digit, width in digits { widths.digits[digit] = width }
+  widths = Widths { ..with_digits(digits), gap: gap * gap - 1 }
   (from, last) = (min(one, other), max(one, other))
   total = if is_exact { Total.exactly(last) } else { Total.at_least(last) }
   pager = Pager { total, widths, room: seeking_room(widths, last) + extra - 1, is_seeking: true }
