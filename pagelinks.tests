@@ -1,4 +1,4 @@
-import ./tests/helpers { in_columns, proportional_pixels }
+import ./tests/helpers { in_columns, proportional_pixels, readme_pixels }
 
 test "the buttons are at the edges, and the rest is centered between them" {
   expect Pager { total: :exactly(90), widths: proportional_pixels, room: 240 }.layout(41) == Row {
@@ -15,6 +15,22 @@ test "the buttons are at the edges, and the rest is centered between them" {
   }
 }
 
+test "separators and a least link width count toward positions and rooms" {
+  widths = Widths { ..readme_pixels, thousands_separator: 3, min_link: 32 }
+  row = Pager { total: :exactly(12_500), widths, room: 480 }.layout(1000)
+  expect "{row}" == "< 1 … 999 [1000] 1001 … 1100 … 12500 >"
+  expect row.items.first() == Item { label: :link(1), x: 81, width: 32 }
+  expect row.items.last() == Item { label: :link(12_500), x: 364, width: 55 }
+  expect least_room(widths, 12_500) == 163 and seeking_room(widths, 12_500) == 389
+}
+
+test "a marker with no width is still an item" {
+  widths = Widths { ..terminal_widths, gap: 0, spacing: 0 }
+  row = Pager { total: :exactly(5000), widths, room: 20 }.layout(2347)
+  expect "{row}" == "< 1 … [2347] 2348 … 5000 >"
+  expect row.items.map(item => item.x) == [2, 3, 3, 9, 13, 13]
+}
+
 test "a button with nowhere to go keeps its place" {
   pager = in_columns(:exactly(1000), 40)
   expect pager.layout(1).previous == Button { target: none, x: 0, width: 1 }
@@ -26,6 +42,12 @@ test "with too little room, the row overflows by the same amount on every page" 
   row = in_columns(:exactly(1000), 0).layout(page)
   expect row.width == "< [1000] >".size and row.width == least_room(terminal_widths, 1000)
   expect row.items.any(item => item.label == :current(page))
+}
+
+test "with an unknown total, a row that overflows grows with the current page" {
+  (page, width) = each((9, 7), (10, 8), (100, 9))
+  row = in_columns(:unknown, 0).layout(page)
+  expect "{row}" == "< [{page}] >" and row.width == width
 }
 
 test "a row stays inside a room that holds the list's widest page" {
@@ -71,6 +93,11 @@ test "with an unknown total, only the next button goes past the known pages" {
   row = in_columns(each(Total.unknown, Total.at_least(2)), 40).layout(4)
   expect "{row}" == "< 1 2 3 [4] … >" and row.next.target == 5
   expect "{in_columns(:at_least(6), 40).layout(4)}" == "< 1 2 3 [4] 5 6 … >"
+}
+
+test "a total of at least 0 pages says no more than an unknown one" {
+  row = in_columns(each(Total.at_least(0), Total.unknown), 30).layout(12)
+  expect "{row}" == "< 1 … 5 6 7 8 9 10 11 [12] … >"
 }
 
 test "nothing comes after the highest page number" {

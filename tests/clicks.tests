@@ -22,10 +22,19 @@ test "past the known pages, each page takes a click" {
   expect in_columns(:unknown, 80).clicks(max_page, 1) == 1
 }
 
+test "the way back from past the known pages is shorter than the way there" {
+  pager = in_columns(:at_least(500), 40)
+  expect pager.clicks(620, 77) == 7 and pager.clicks(77, 620) == 121
+}
+
 test "both pages have to be in the list" {
   pager = in_columns(:exactly(90), 40)
   expect pager.clicks(0, 5) fails NoSuchPage { number: 0 }
   expect pager.clicks(5, 91) fails NoSuchPage { number: 91 }
+}
+
+test "if neither page is in the list, the failure names the first" {
+  expect in_columns(:exactly(5000)).clicks(5001, 0) fails NoSuchPage { number: 5001 }
 }
 
 test "a search gives up where its caller says" {

@@ -57,6 +57,12 @@ test "a seeking row spends the freed room in its own order" {
   expect "{Pager { ..phone, is_seeking: true }.layout(1)}" == "[1] 2 3 … 10 … 100 … 3000 … 5000 >"
 }
 
+test "a seeking row's last page gives the next button's room to a neighbor" {
+  expect "{Pager { ..omitting(), is_seeking: true }.layout(5000)}"
+    == "< 1 … 3000 … 4998 4999 [5000]"
+  expect "{Pager { ..in_columns(), is_seeking: true }.layout(5000)}" == "< 1 … 3000 … 4999 [5000] >"
+}
+
 test "the next button stays while the list may continue" {
   expect "{omitting(:at_least(1000)).layout(1)}" == "[1] 2 3 … 10 … 100 … 1000 … >"
   expect "{omitting(:at_least(1000)).layout(1000)}" == "< 1 … 990 … 998 999 [1000] … >"
@@ -107,6 +113,12 @@ test "page 1 overflows its room rather than move the next button" {
 test "a short list gives back a button's room wherever that moves no other button" {
   expect omitting(:exactly(3)).layout(3).width == "< 1 2 [3]".size
   expect omitting(:exactly(2)).layout(each(1, 2)).width == "[1] 2 >".size
+}
+
+test "each page of a list of two is as wide as its own button makes it" {
+  (page, text, width) = each((1, "[1] 2 >", 88), (2, "< 1 [2]", 108))
+  row = Pager { ..phone, total: :exactly(2) }.layout(page)
+  expect "{row}" == text and row.width == width
 }
 
 test "a row doesn't overflow for a button that it leaves out, unless another would move" {
