@@ -36,6 +36,28 @@ fn main() {
 }
 ```
 
+That prints:
+
+```text
+at 74, 20 wide: a link to 1
+at 98, 14 wide: a gap marker
+at 116, 44 wide: a link to 2300
+at 164, 14 wide: a gap marker
+at 182, 44 wide: a link to 2340
+at 230, 14 wide: a gap marker
+at 248, 44 wide: a link to 2346
+at 296, 44 wide: the current page, 2347
+at 344, 44 wide: a link to 2348
+at 392, 14 wide: a gap marker
+at 410, 44 wide: a link to 2350
+at 458, 14 wide: a gap marker
+at 476, 44 wide: a link to 2400
+at 524, 14 wide: a gap marker
+at 542, 44 wide: a link to 5000
+at 600: next, to 2348
+2 clicks
+```
+
 demo/main.stet draws rows in a terminal. For Python, build a wheel with `stet build --lib python pagelinks.stet -o dist/python`, and see hosts/python for the calls. In a language whose fields have no defaults, such as Rust, you have to name each new setting. There a `Pager { … }` has to give `is_seeking` and `omits_dead_buttons` too, which `Pager::with_defaults` does for you, and a `Button { … }` has to give `is_left_out`.
 
 | Call | What it returns |
