@@ -193,17 +193,6 @@ fn Neighbors.widen(edit self, edit strip: Strip) -> ignorable Bool {
   grew_forward or grew_back
 }
 
-// Returns the room that it takes to show every page up to `last`, or none if that's above `room`.
-pub fn room_for_all(last: Page, widths: Widths, room: Size) -> Size? {
-  claim (result is none) == (widths.current_extra + room_for_links(1, last, widths) > room)
-  claim if result is some(needed) {
-    needed == widths.current_extra + room_for_links(1, last, widths)
-  }
-
-  links = try widths.room_for_run(1, last, try Size.of(room - widths.current_extra))
-  links + widths.current_extra
-}
-
 // Returns a label for every page that's known to exist.
 pub fn all_labels(place: Place) -> List<Label> {
   claim result.size == place.furthest and result[place.current - 1] == :current(place.current)

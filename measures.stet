@@ -12,11 +12,17 @@ pub const max_width = 2_147_483_647
 // A link has its digits, up to five separators and its padding.
 const max_link = (max_digits + 5 + 1) * max_width
 
+// The widest row overflows its room, and has a link, its extra, two buttons and two spaces.
+const max_row_width = max_link + 5 * max_width
+
 // Pages are numbered from 1.
 pub type Page = Int where 1 <= it <= max_page
 
 // A width in the caller's own unit, such as pixels or terminal columns.
 pub type Width = Int where 0 <= it <= max_width
+
+// The width of a row or of part of one, which may be above any room that a caller can give.
+pub type RowWidth = Int where 0 <= it <= max_row_width
 
 // A digit has to take some room, or there would be no end to the links that fit.
 pub type DigitWidth = Width where it >= 1

@@ -2,7 +2,7 @@
 
 pub module
 
-part clicks, proofs/clicks, proofs/seeking
+part clicks, frame, proofs/clicks, proofs/seeking
 
 // A caller who says one of these proves it again, and can't if any `proved require` on the way
 // calls ordinary code, even through a spec function. slow/callers.sh tries that.
@@ -10,12 +10,11 @@ must not panic
 must terminate
 
 import ./choice {
-  all_labels, all_labels_take_their_room, choose_labels, has_all_that_fit, room_for_all,
-  suits_its_kind,
+  all_labels, all_labels_take_their_room, choose_labels, has_all_that_fit, suits_its_kind,
 }
 import ./halving { bounds_of, bounds_within, depth_within, four_splits_settle_each_digit, midpoint }
 import ./label
-import ./measures
+import ./measures { RowWidth }
 import ./row { Buttons, both_buttons, buttons_of }
 import ./strip { Place, covers_list, is_open_only_if_unknown, room_to_start }
 
@@ -90,8 +89,7 @@ export fn Pager.halving_links(self, current: Int) -> HalvingLinks fails NoSuchPa
 export fn least_room(widths: Widths, last: PageCount) -> Int {
   claim never panics
 
-  current = widths.widest_link(Total.exactly(last).known_pages()) + widths.current_extra
-  widths.previous + widths.spacing + current + widths.spacing + widths.next
+  both_buttons.room(widths) + widest_current_page(Total.exactly(last).known_pages(), widths)
 }
 
 // Returns the room for `< 1 … a … [p] … b … >`, in a list of `last` pages. With at least this
@@ -128,43 +126,21 @@ fn Pager.row_at(self, current: Page) -> Row {
   claim result.previous.target == here.before() and result.next.target == here.after()
   claim result.is_spaced_by(@widths.spacing) and result.width == @row_width(here)
   claim result.is_centered(@widths.spacing)
-  claim if @total is :exactly(_)
-      and result.width >= @width_with_every_page(buttons_of(result), here.furthest) {
+  claim if @holds_every_page(here, result.width) {
     every page in 1..=here.furthest { label.is_shown(result.labels(), page) }
   }
 
   place = @total.place_of(current)
-  buttons = @buttons_at(place)
-  buttons_room = sizing_buttons(buttons, place).room(@widths)
-  freed = both_buttons.room(@widths) - buttons_room
-
-  // With a known total, the width has to suit every page's link, or a button would move.
-  width = max(@room, least_room(@widths, place.furthest) - freed)
-  room = row.room_for_labels(buttons, @widths, width)
-  if not place.may_continue and room_for_all(place.furthest, @widths, room) is some(needed) {
-    // A short list gives back what it doesn't need, so that its buttons stay beside its links.
+  frame = @frame_at(place)
+  labels = if frame.holds_every_page {
     proof all_labels_take_their_room(place, @widths)  // This saves a long search.
-    shrunk = min(width, buttons_room + needed - @widths.spacing)
-    row.arrange(all_labels(place), place, buttons, @widths, shrunk) else never
+    all_labels(place)
   } else {
-    labels = choose_labels(place, @widths, room, @is_seeking)
-    row.arrange(labels, place, buttons, @widths, width) else never
+    room = row.room_for_labels(frame.buttons, @widths, frame.width)
+    choose_labels(place, @widths, room, @is_seeking)
   }
-}
 
-fn Pager.buttons_at(self, place: Place) -> Buttons {
-  if not @omits_dead_buttons { return both_buttons }
-  Buttons { has_previous: place.before() is not none, has_next: place.after() is not none }
-}
-
-// Returns the buttons that count toward a row's width. The next button sits at the far edge, so if
-// an exact total's page 2 has one too, page 1 has to be as wide as that page.
-fn sizing_buttons(buttons: Buttons, place: Place) -> Buttons {
-  if not place.may_continue and place.current == 1 and place.furthest > 2 {
-    both_buttons
-  } else {
-    buttons
-  }
+  row.arrange(labels, place, frame.buttons, @widths, frame.width) else never
 }
 
 // Page numbers often come straight from a URL, so a bad one is a failure and not a panic.
@@ -188,20 +164,4 @@ fn Total.place_of(self, current: Page) -> Place {
 // Whether the list may have a page with this number.
 pub spec fn Total.allows(self, number: Int) -> Bool {
   number == 1 or 1 < number <= if self is :exactly(pages) { pages } else { max_page }
-}
-
-spec fn Pager.row_width(self, place: Place) -> Int {
-  buttons = sizing_buttons(@buttons_at(place), place)
-  freed = both_buttons.room(@widths) - buttons.room(@widths)
-  allowed = max(@room, least_room(@widths, place.furthest) - freed)
-  if @total is :exactly(_) {
-    min(allowed, @width_with_every_page(buttons, place.furthest))
-  } else {
-    allowed
-  }
-}
-
-spec fn Pager.width_with_every_page(self, buttons: Buttons, last: Page) -> Int {
-  links = @widths.current_extra + measures.room_for_links(1, last, @widths) - @widths.spacing
-  buttons.room(@widths) + links
 }
