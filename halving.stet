@@ -7,8 +7,6 @@ import ./measures { Page, digit_count, max_digits }
 // Returns the roundest page between two others. Of several, it's the nearest to halfway, and on a
 // tie the lower.
 pub fn midpoint(lower: Page, upper: Page) -> Page? {
-  claim never panics
-  claim terminates
   claim if result is some(page) {
     lower < page < upper and is_midpoint(page, lower, upper)
   } else {
@@ -53,8 +51,6 @@ pub data Bounds { lower: Page, upper: Page }
 
 // Returns a page's bounds in a list of `last` pages. It takes at most four passes for each digit.
 pub fn bounds_of(page: Page, last: Page) -> Bounds {
-  claim never panics
-  claim terminates
   claim result == bounds_within(page, 1, last)
   claim if 1 < page < last {
     is_midpoint(page, result.lower, result.upper) and result.upper <= last

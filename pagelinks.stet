@@ -87,14 +87,14 @@ export fn Pager.halving_links(self, current: Int) -> HalvingLinks fails NoSuchPa
 // Returns the room for both buttons and the widest current page, in a list of `last` pages.
 // With at least this much, none of its rows overflows.
 export fn least_room(widths: Widths, last: PageCount) -> Int {
-  claim never panics
-
   both_buttons.room(widths) + widest_current_page(Total.exactly(last).known_pages(), widths)
 }
 
 // Returns the room for `< 1 … a … [p] … b … >`, in a list of `last` pages. With at least this
 // much, seeking rows put those pages at most 4 clicks apart for each digit of `last`, plus one.
 export fn seeking_room(widths: Widths, last: PageCount) -> Int {
+  // The prover doesn't use `must not panic` to show that a call in a claim has a value, and
+  // `seeking_room_is_what_its_row_needs` makes such a call.
   claim never panics
 
   links = widths.link(1) + 3 * widths.widest_link(Total.exactly(last).known_pages())
