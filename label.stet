@@ -36,21 +36,6 @@ pub fn Label.width(self, widths: Widths) -> Int {
 // The room that a label uses up, which includes the space after it.
 pub fn Label.advance(self, widths: Widths) -> Int { @width(widths) + widths.spacing }
 
-// Returns the room that these labels use up, or none if that's above `limit`.
-pub fn total_advance(labels: [Label], widths: Widths, limit: Size) -> Size? {
-  spec exact = room_used(labels, widths)
-
-  claim if result is some(total) { total == exact and total <= limit } else { exact > limit }
-
-  var total = 0
-  for label in labels {
-    total += label.advance(widths)
-    if total > limit { return none }
-  }
-
-  total
-}
-
 // Labels print as `7`, `[8]` and `…`.
 pub Label is Shown {
   fn text(self) -> Text {

@@ -1,6 +1,6 @@
 // A finished row, and how its labels get their positions.
 
-import ./label { Label, room_used, total_advance }
+import ./label { Label, room_used }
 import ./measures { Page, Widths }
 import ./strip { Place }
 

@@ -9,7 +9,7 @@ part proofs/strip
 import ./label {
   Label, has_no_needless_gap, is_shown, is_shown_if_it_fits, is_unbroken, markers_are_apart,
   markers_save_room, room_beside, room_to_cover, room_used, shown_page_is_not_hidden, shows_current,
-  stops_at, total_advance, unbroken_labels_increase,
+  stops_at, unbroken_labels_increase,
 }
 import ./measures { Page, Widths, max_page, room_for_links, runs_add_up }
 
@@ -50,8 +50,8 @@ pub fn Strip.new(place: Place, widths: Widths, room: Size) -> Strip? {
     strip.place == place and strip.widths == widths and strip.room == room and strip.is_bare()
   }
 
-  labels = try split_gap(1, place.last(), :current(place.current), widths, room)
-  Strip { place, widths, room, labels, used: total_advance(labels, widths, room) else never }
+  (labels, used) = try split_gap(1, place.last(), :current(place.current), widths, room)
+  Strip { place, widths, room, labels, used }
 }
 
 // Links to a page if it exists and the row would still fit. Returns whether the page is now shown.
@@ -82,8 +82,8 @@ pub fn Strip.offer(edit self, number: Int) -> ignorable Bool {
 
   spec before = self
   rest = @used - (@widths.gap + @widths.spacing)
-  parts = split_gap(first, last, :link(number), @widths, @room - rest) else return false
-  @used = rest + (total_advance(parts, @widths, @room) else never)
+  (parts, needed) = split_gap(first, last, :link(number), @widths, @room - rest) else return false
+  @used = rest + needed
   @labels.replace_range(at, at + 1, parts)
   proof refused_pages_stay_refused(before, self, first, last, number)
   true
@@ -109,27 +109,37 @@ fn Strip.is_needless_gap(self, label: Label) -> Bool {
     and @used - @widths.gap + @widths.link(first) <= @room
 }
 
-// Returns the narrowest labels for a gap's pages that include `shown`, or none if they don't fit.
-fn split_gap(first: Page, last: Page?, shown: Label, widths: Widths, room: Size) -> List<Label>? {
+// Returns the narrowest labels for a gap's pages that include `shown`, and the room that they use.
+// Returns none if they don't fit.
+fn split_gap(
+  first: Page,
+  last: Page?,
+  shown: Label,
+  widths: Widths,
+  room: Size,
+) -> (List<Label>, Size)? {
   spec number = shown.first_page()
   spec needed = shown.advance(widths) + room_beside(number, first, last, widths)
 
   proved require (shown is :link(page) | :current(page))
     and first <= page <= (last else (max_page - 1))
   claim (result is none) == (needed > room)
-  claim if result is some(parts) {
-    room_used(parts, widths) == needed
+  claim if result is some((parts, used)) {
+    used == needed
+      and room_used(parts, widths) == needed
       and markers_save_room(parts, widths)
       and is_split(parts, first, last, shown, widths)
   }
 
   // Most offers are refused, so the labels are measured before they're built.
   page = shown.first_page()
-  spare = try Size.of(room - shown.advance(widths))
+  for_shown = shown.advance(widths)
+  spare = try Size.of(room - for_shown)
   before = try measure_cover(first, page - 1, widths, spare)
-  _ = try measure_cover(page + 1, last, widths, spare - before)
+  after = try measure_cover(page + 1, last, widths, spare - before)
 
-  cover(first, page - 1, widths) + [shown] + cover(page + 1, last, widths)
+  labels = cover(first, page - 1, widths) + [shown] + cover(page + 1, last, widths)
+  (labels, before + for_shown + after)
 }
 
 // Returns a marker for these pages, or their links if those take no more room.
