@@ -82,7 +82,7 @@ pub spec fn Label.hides(self, page: Int) -> Bool {
   self is :gap(_, _) and @first_page() <= page <= @last_page()
 }
 
-// A `proved require` uses this, so it mustn't call code such as `first_page` (see pagelinks.stet).
+// A `proved require` uses this, so it mustn't call `first_page`. `row.arrange` says why.
 pub spec fn is_shown(labels: [Label], page: Int) -> Bool {
   any label in labels {
     match label {

@@ -4,8 +4,7 @@ pub module
 
 part clicks, frame, proofs/clicks, proofs/seeking
 
-// A caller who says one of these proves it again, and can't if any `proved require` on the way
-// calls ordinary code, even through a spec function. slow/callers.sh tries that.
+// Callers can say these too, which limits what a `proved require` may use. See `row.arrange`.
 must not panic
 must terminate
 
@@ -140,6 +139,7 @@ fn Pager.row_at(self, current: Page) -> Row {
     choose_labels(place, @widths, room, @is_seeking)
   }
 
+  // The frame holds any page as the current one, and the other labels were chosen to fit.
   row.arrange(labels, place, frame.buttons, @widths, frame.width) else never
 }
 

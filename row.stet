@@ -1,7 +1,7 @@
 // A finished row, and how its labels get their positions.
 
 import ./label { Label, room_used }
-import ./measures { Page, Widths }
+import ./measures { Page, RowWidth, Widths }
 import ./strip { Place }
 
 // A link, the current page or a gap marker. `x` is its left edge, measured from the row's.
@@ -46,9 +46,11 @@ pub const both_buttons = Buttons { has_previous: true, has_next: true }
 
 // Returns the room that these buttons take, with the spacing beside each.
 pub fn Buttons.room(self, widths: Widths) -> Int {
-  previous = if @has_previous { widths.previous + widths.spacing } else { 0 }
-  next = if @has_next { widths.next + widths.spacing } else { 0 }
-  previous + next
+  @room_of_previous(widths) + if @has_next { widths.next + widths.spacing } else { 0 }
+}
+
+fn Buttons.room_of_previous(self, widths: Widths) -> Int {
+  if @has_previous { widths.previous + widths.spacing } else { 0 }
 }
 
 // Returns the room that labels have in a row of this width, with a space after the last of them.
@@ -58,39 +60,76 @@ pub fn room_for_labels(buttons: Buttons, widths: Widths, row_width: Size) -> Int
 
 // Puts the buttons at the row's edges, and centers the labels between them. Returns none if they
 // don't fit.
+//
+// Its caller proves that they do fit, but don't turn that into a `proved require`. A program that
+// says `must not panic` or `must terminate` proves this package again when it's released, and it
+// can't prove a guard or a loop under a `proved require` that calls ordinary code. Calling it
+// through a spec function counts, as `room_used` calls `Label.advance`. So no `proved require` in
+// the package does that. If one did, `stet prove` would still pass, but slow/callers.sh would fail.
 pub fn arrange(
   labels: [Label],
   place: Place,
   buttons: Buttons,
   widths: Widths,
-  row_width: Size,
+  row_width: RowWidth,
 ) -> Row? {
   proved require labels.size > 0
-  claim if room_used(labels, widths) <= room_for_labels(buttons, widths, row_width) <= 1 << 56 {
-    result is not none
+  claim (result is none)
+    == (room_used(labels, widths) > room_for_labels(buttons, widths, row_width))
+
+  // The items are the labels, at their measured widths.
+  claim if result is some(row) {
+    row.labels() == labels and every item in row.items { item.width == item.label.width(widths) }
+  }
+
+  // They sit in the middle, and nothing overlaps.
+  claim if result is some(row) { row.width == row_width and row.is_spaced_by(widths.spacing) }
+  claim if result is some(row) { row.is_centered(widths.spacing) }
+
+  // The buttons are those that were asked for, and lead to the pages on each side.
+  claim if result is some(row) {
+    buttons_of(row) == buttons and row.has_measured_buttons(widths)
   }
 
   claim if result is some(row) {
-    row.labels() == labels
-      and (every item in row.items { item.width == item.label.width(widths) })
-      and row.is_spaced_by(widths.spacing)
-      and row.width == row_width
-      and row.is_centered(widths.spacing)
-      and buttons_of(row) == buttons
-      and row.has_measured_buttons(widths)
-      and row.previous.target == (if buttons.has_previous { place.before() } else { none })
+    row.previous.target == (if buttons.has_previous { place.before() } else { none })
       and row.next.target == if buttons.has_next { place.after() } else { none }
   }
 
   room = try Size.of(room_for_labels(buttons, widths, row_width))
+  var (items, used) = try line_up(labels, widths, room)
+  start = buttons.room_of_previous(widths) + (room - used) / 2
+  for edit item in items { item.x += start }
+
+  Row {
+    previous: previous_button(place, buttons, widths),
+    items,
+    next: next_button(place, buttons, widths, row_width),
+    width: row_width,
+  }
+}
+
+// Returns the labels as items that start at 0, and the room that they use. Returns none if that's
+// above `room`.
+fn line_up(labels: [Label], widths: Widths, room: Size) -> (List<Item>, Size)? {
+  claim (result is none) == (room_used(labels, widths) > room)
+  claim if result is some((items, used)) {
+    used == room_used(labels, widths) and items.map(item => item.label) == labels
+  }
+
+  claim if result is some((items, used)) { are_lined_up(items, widths, used) }
+
+  // Stated by itself, this spares `arrange` a test for overflow on each item.
+  claim if result is some((items, _)) {
+    every item in items { 0 <= item.x <= room }
+  }
+
   var items = List<Item>(), used = 0
   items.reserve(labels.size)
   for at, label in labels {
     invariant used == room_used(labels[..at], widths) and used <= room
+    invariant are_lined_up(items, widths, used)
     invariant every item in items { 0 <= item.x <= room }
-    invariant if items.last() is some(last) {
-      items[0].x == 0 and used == last.x + last.width + widths.spacing
-    }
 
     width = label.width(widths)
     items.push(Item { label, x: used, width })
@@ -98,27 +137,32 @@ pub fn arrange(
     if used > room { return none }
   }
 
-  spare = room - used
-  start = spare / 2 + if buttons.has_previous { widths.previous + widths.spacing } else { 0 }
-  for edit item in items { item.x += start }
+  (items, used)
+}
 
-  previous = if buttons.has_previous {
-    Button { target: place.before(), x: 0, width: widths.previous }
-  } else {
-    left_out_at(0)
-  }
+fn previous_button(place: Place, buttons: Buttons, widths: Widths) -> Button {
+  if not buttons.has_previous { return left_out_at(0) }
+  Button { target: place.before(), x: 0, width: widths.previous }
+}
 
-  next = if buttons.has_next {
-    Button { target: place.after(), x: row_width - widths.next, width: widths.next }
-  } else {
-    left_out_at(row_width)
-  }
-
-  Row { previous, items, next, width: row_width }
+fn next_button(place: Place, buttons: Buttons, widths: Widths, row_width: RowWidth) -> Button {
+  if not buttons.has_next { return left_out_at(row_width) }
+  Button { target: place.after(), x: row_width - widths.next, width: widths.next }
 }
 
 fn left_out_at(edge: Int) -> Button {
   Button { target: none, x: edge, width: 0, is_left_out: true }
+}
+
+// The items have their measured widths, and run from 0 to `end` with a space after each.
+spec fn are_lined_up(items: [Item], widths: Widths, end: Int) -> Bool {
+  last = items.last() else return end == 0
+  items[0].x == 0
+    and (every item in items { item.width == item.label.width(widths) })
+    and (every i in 1..items.size {
+      items[i - 1].x + items[i - 1].width + widths.spacing == items[i].x
+    })
+    and last.x + last.width + widths.spacing == end
 }
 
 pub spec fn Row.labels(self) -> [Label] { @items.map(item => item.label) }

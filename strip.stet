@@ -121,6 +121,7 @@ fn split_gap(
   spec number = shown.first_page()
   spec needed = shown.advance(widths) + room_beside(number, first, last, widths)
 
+  // This can't call `first_page`. `row.arrange` says why.
   proved require (shown is :link(page) | :current(page))
     and first <= page <= (last else (max_page - 1))
   claim (result is none) == (needed > room)
