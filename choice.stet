@@ -20,7 +20,8 @@ import ./strip {
 // Each side is offered one more neighbor, and then this many jumps, until the jumps run out.
 const jumps_per_neighbor = 3
 
-// Chooses a row's labels. `room` has to include a space after the last of them.
+// Chooses a row's labels. `room` has to include a space after the last of them. One pass is enough,
+// since a link that's refused never fits later.
 pub fn choose_labels(place: Place, widths: Widths, room: Size, is_seeking: Bool) -> List<Label> {
   claim shows_current(result, place.current)
   claim is_unbroken(result) and stops_at(result, place.furthest)
@@ -34,30 +35,23 @@ pub fn choose_labels(place: Place, widths: Widths, room: Size, is_seeking: Bool)
   }
 
   proof ends_take_more_than_the_start(place, widths)
-  var strip = Strip(place, widths, room) else return [:current(place.current)]
-  fill(edit strip, is_seeking)
-  strip.labels
-}
-
-// One pass is enough, since a link that's refused never fits later.
-fn fill(edit strip: Strip, is_seeking: Bool) {
-  claim strip.grew_from(old strip)
-  claim has_no_needless_gap(strip.labels, strip.widths, strip.room)
-  claim has_all_that_fit(strip.labels, strip.place, strip.widths, strip.room)
-  claim if (old strip).is_bare() {
-    suits_its_kind(strip.labels, strip.place, strip.widths, strip.room, is_seeking)
-  }
-
-  ranked = strides(strip.place.furthest)
-  var neighbors = Neighbors { first: strip.place.current, last: strip.place.current }
 
   // Far pages come first, since the buttons already lead to the nearest neighbors.
-  if is_seeking { offer_ends_and_halves(edit strip) } else { offer_ends(edit strip) }
+  started = if is_seeking {
+    start_seeking_row(place, widths, room)
+  } else {
+    start_reading_row(place, widths, room)
+  }
+
+  var strip = started else return [:current(place.current)]
   spec with_far_pages = strip
+
+  ranked = strides(place.furthest)
+  var neighbors = Neighbors { first: place.current, last: place.current }
   offer_links(edit strip, edit neighbors, ranked)
   strip.fill_single_gaps()
 
-  proof if is_seeking and (old strip).is_bare() {
+  proof if is_seeking {
     seeking_rules_outlast_later_links(with_far_pages, strip, neighbors)
   }
 
@@ -65,47 +59,54 @@ fn fill(edit strip: Strip, is_seeking: Bool) {
   proof no_neighbor_fits(neighbors, strip)
   proof no_jump_fits(ranked, strip)
   proof done_pages_are_shown_if_they_fit(strip)
+  strip.labels
 }
 
-fn offer_ends(edit strip: Strip) {
-  spec needed = room_for_ends(old strip.place, old strip.widths)
+// Returns a new strip that's been offered the two ends, or none if there's no room for a strip.
+// This and `start_seeking_row` make their own, as they can't require a bare one (see
+// `row.arrange`).
+fn start_reading_row(place: Place, widths: Widths, room: Size) -> Strip? {
+  spec needed = room_for_ends(place, widths)
 
-  claim strip.grew_from(old strip)
-  claim strip.is_done_with(1) and strip.is_done_with(strip.place.furthest)
-  claim if (old strip).is_bare() and needed <= strip.room {
-    strip.shows(1) and strip.shows(strip.place.furthest) and strip.used <= needed
+  claim (result is none) == (room < room_to_start(place, widths))
+  claim if result is some(strip) { has_been_offered_its_ends(strip, place, widths, room) }
+  claim if result is some(strip) and needed <= room {
+    strip.shows(1) and strip.shows(place.furthest) and strip.used <= needed
   }
 
-  proof ends_take_more_than_the_start(strip.place, strip.widths)
+  var strip = try Strip(place, widths, room)
+  proof ends_take_more_than_the_start(place, widths)
   proof hidden_page_has_a_marker(strip, 1)
   strip.offer(1)
-  proof hidden_page_has_a_marker(strip, strip.place.furthest)
+  proof hidden_page_has_a_marker(strip, place.furthest)
   prove every label in strip.labels {
-    if (old strip).is_bare() and label.hides(strip.place.furthest) {
-      label is :gap(first, last) and first == strip.place.current + 1 and last == strip.place.last()
+    if label.hides(place.furthest) {
+      label is :gap(first, last) and first == place.current + 1 and last == place.last()
     }
   }
 
-  strip.offer(strip.place.furthest)
+  strip.offer(place.furthest)
+  strip
 }
 
-// Offers the ways down to a page, and then the bounds, by which a reader can climb back out.
-fn offer_ends_and_halves(edit strip: Strip) {
-  claim strip.grew_from(old strip)
-  claim strip.is_done_with(1) and strip.is_done_with(strip.place.furthest)
-  claim is_done_with_halves(strip)
-  claim if (old strip).is_bare() {
-    keeps_seeking_order(strip.labels, strip.place, strip.widths, strip.room)
-  }
+// Returns a new strip that's been offered the ends, the halving links and the bounds, or none if
+// there's no room for a strip. The links lead down to a page, and the bounds lead back out.
+fn start_seeking_row(place: Place, widths: Widths, room: Size) -> Strip? {
+  claim (result is none) == (room < room_to_start(place, widths))
+  claim if result is some(strip) { has_been_offered_its_ends(strip, place, widths, room) }
+  claim if result is some(strip) { is_done_with_halves(strip) }
+  claim if result is some(strip) { keeps_seeking_order(strip.labels, place, widths, room) }
 
-  bounds = bounds_of(strip.place.current, strip.place.furthest)
-  links = bounds.links_from(strip.place.current)
+  var strip = try Strip(place, widths, room)
+  bounds = bounds_of(place.current, place.furthest)
+  links = bounds.links_from(place.current)
   strip.offer(1)
   offer_beyond_buttons(edit strip, links.forward)
   offer_beyond_buttons(edit strip, links.back)
-  strip.offer(strip.place.furthest)
+  strip.offer(place.furthest)
   offer_beyond_buttons(edit strip, bounds.upper)
   offer_beyond_buttons(edit strip, bounds.lower)
+  strip
 }
 
 // A page that a button reaches waits for its turn as a neighbor.

@@ -2,6 +2,15 @@
 
 part of choice
 
+// The strip is for this row, and each end is shown or doesn't fit.
+spec fn has_been_offered_its_ends(strip: Strip, place: Place, widths: Widths, room: Size) -> Bool {
+  strip.place == place
+    and strip.widths == widths
+    and strip.room == room
+    and strip.is_done_with(1)
+    and strip.is_done_with(place.furthest)
+}
+
 spec fn is_done_with_jumps(strip: Strip, stride: Stride) -> Bool {
   strip.is_done_with(jump_forward(strip.place.current, stride))
     and strip.is_done_with(jump_back(strip.place.current, stride))
