@@ -24,7 +24,7 @@ const jumps_per_neighbor = 3
 // since a link that's refused never fits later.
 pub fn choose_labels(place: Place, widths: Widths, room: Size, is_seeking: Bool) -> List<Label> {
   claim shows_current(result, place.current)
-  claim is_unbroken(result) and stops_at(result, place.furthest)
+  claim is_unbroken(result) and stops_at(result, place.last_known)
   claim covers_list(result, place) or (result.size == 1 and room < room_to_start(place, widths))
   claim markers_save_room(result, widths) and markers_are_apart(result)
   claim is_open_only_if_unknown(result, place)
@@ -46,7 +46,7 @@ pub fn choose_labels(place: Place, widths: Widths, room: Size, is_seeking: Bool)
   var strip = started else return [:current(place.current)]
   spec with_far_pages = strip
 
-  ranked = strides(place.furthest)
+  ranked = strides(place.last_known)
   var neighbors = Neighbors { first: place.current, last: place.current }
   offer_links(edit strip, edit neighbors, ranked)
   strip.fill_single_gaps()
@@ -71,21 +71,21 @@ fn start_reading_row(place: Place, widths: Widths, room: Size) -> Strip? {
   claim (result is none) == (room < room_to_start(place, widths))
   claim if result is some(strip) { has_been_offered_its_ends(strip, place, widths, room) }
   claim if result is some(strip) and needed <= room {
-    strip.shows(1) and strip.shows(place.furthest) and strip.used <= needed
+    strip.shows(1) and strip.shows(place.last_known) and strip.used <= needed
   }
 
   var strip = try Strip(place, widths, room)
   proof ends_take_more_than_the_start(place, widths)
   proof hidden_page_has_a_marker(strip, 1)
   strip.offer(1)
-  proof hidden_page_has_a_marker(strip, place.furthest)
+  proof hidden_page_has_a_marker(strip, place.last_known)
   prove every label in strip.labels {
-    if label.hides(place.furthest) {
-      label is :gap(first, last) and first == place.current + 1 and last == place.last()
+    if label.hides(place.last_known) {
+      label is :gap(first, last) and first == place.current + 1 and last == place.final_page()
     }
   }
 
-  strip.offer(place.furthest)
+  strip.offer(place.last_known)
   strip
 }
 
@@ -98,12 +98,12 @@ fn start_seeking_row(place: Place, widths: Widths, room: Size) -> Strip? {
   claim if result is some(strip) { keeps_seeking_order(strip.labels, place, widths, room) }
 
   var strip = try Strip(place, widths, room)
-  bounds = bounds_of(place.current, place.furthest)
+  bounds = bounds_of(place.current, place.last_known)
   links = bounds.links_from(place.current)
   strip.offer(1)
   offer_beyond_buttons(edit strip, links.forward)
   offer_beyond_buttons(edit strip, links.back)
-  strip.offer(place.furthest)
+  strip.offer(place.last_known)
   offer_beyond_buttons(edit strip, bounds.upper)
   offer_beyond_buttons(edit strip, bounds.lower)
   strip
@@ -111,9 +111,9 @@ fn start_seeking_row(place: Place, widths: Widths, room: Size) -> Strip? {
 
 // A page that a button reaches waits for its turn as a neighbor.
 fn offer_beyond_buttons(edit strip: Strip, wanted: Page?) {
-  spec far = room_for_far_link(old strip.place.furthest, old strip.widths)
+  spec far = room_for_far_link(old strip.place.last_known, old strip.widths)
 
-  proved require if wanted is some(page) { page <= strip.place.furthest }
+  proved require if wanted is some(page) { page <= strip.place.last_known }
   claim strip.grew_from(old strip) and is_done_or_adjacent(strip, wanted)
   claim strip.used <= old strip.used + if wanted is none { 0 } else { far }
   claim if old strip.used + far <= strip.room {
@@ -184,7 +184,7 @@ fn Neighbors.widen(edit self, edit strip: Strip) -> ignorable Bool {
   claim result or @is_stuck(strip)
   claim @first <= old @first and @last >= old @last and strip.used <= needed
   claim if needed <= strip.room {
-    @first == max(old @first - 1, 1) and @last == min(old @last + 1, strip.place.furthest)
+    @first == max(old @first - 1, 1) and @last == min(old @last + 1, strip.place.last_known)
   }
 
   grew_forward = strip.offer(@last + 1)
@@ -196,11 +196,11 @@ fn Neighbors.widen(edit self, edit strip: Strip) -> ignorable Bool {
 
 // Returns a label for every page that's known to exist.
 pub fn all_labels(place: Place) -> List<Label> {
-  claim result.size == place.furthest and result[place.current - 1] == :current(place.current)
+  claim result.size == place.last_known and result[place.current - 1] == :current(place.current)
   claim every i, label in result { label == label_for(i + 1, place.current) }
-  claim every page in 1..=place.furthest { is_shown(result, page) }
+  claim every page in 1..=place.last_known { is_shown(result, page) }
 
-  List.filled_by(place.furthest, i => label_for(i + 1, place.current))
+  List.filled_by(place.last_known, i => label_for(i + 1, place.current))
 }
 
 fn label_for(page: Page, current: Page) -> Label {

@@ -1,8 +1,8 @@
 import ./measures { terminal_widths }
 
 // Returns the labels that are chosen for so many terminal columns.
-fn chosen(current: Page, furthest: Page, columns: Int, may_continue: Bool = false) -> Text {
-  place = Place { current, furthest, may_continue }
+fn chosen(current: Page, last_known: Page, columns: Int, may_continue: Bool = false) -> Text {
+  place = Place { current, last_known, may_continue }
   labels = choose_labels(place, terminal_widths, columns + 1, is_seeking: false)
   labels.map(label => "{label}").join(" ")
 }

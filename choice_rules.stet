@@ -7,11 +7,11 @@ pub spec fn has_all_that_fit(labels: [Label], place: Place, widths: Widths, room
   opaque
 
   is_shown_if_it_fits(labels, 1, widths, room)
-    and is_shown_if_it_fits(labels, place.furthest, widths, room)
-    and (every page in 1..=place.furthest {
+    and is_shown_if_it_fits(labels, place.last_known, widths, room)
+    and (every page in 1..=place.last_known {
       if is_jump(page, place.current) { is_shown_if_it_fits(labels, page, widths, room) }
     })
-    and every page in 1..=place.furthest {
+    and every page in 1..=place.last_known {
       if is_next_neighbor(page, labels, place.current) {
         is_shown_if_it_fits(labels, page, widths, room)
       }
@@ -28,8 +28,8 @@ pub spec fn keeps_priorities(labels: [Label], place: Place, widths: Widths, room
   opaque
 
   spare = room - room_for_ends(place, widths)
-  (if spare >= 0 { is_shown(labels, 1) and is_shown(labels, place.furthest) })
-    and shares_room(labels, place, widths, spare, strides(place.furthest))
+  (if spare >= 0 { is_shown(labels, 1) and is_shown(labels, place.last_known) })
+    and shares_room(labels, place, widths, spare, strides(place.last_known))
 }
 
 // The neighbors and jumps that `spare` is sure to hold are shown, so neither crowds out the other.
@@ -49,27 +49,28 @@ spec fn shares_room(
 }
 
 spec fn shows_neighbors(labels: [Label], place: Place, distance: Int) -> Bool {
-  every page in 1..=place.furthest {
+  every page in 1..=place.last_known {
     if (page - place.current).abs() <= distance { is_shown(labels, page) }
   }
 }
 
 spec fn shows_jumps(labels: [Label], place: Place, stride: Stride) -> Bool {
   (forward, back) = (jump_forward(place.current, stride), jump_back(place.current, stride))
-  (forward > place.furthest or is_shown(labels, forward)) and (back < 1 or is_shown(labels, back))
+  (forward > place.last_known or is_shown(labels, forward)) and (back < 1 or is_shown(labels, back))
 }
 
 // The least room for a row such as `1 … [57] … 99`, with another marker if the list may continue.
 pub spec fn room_for_ends(place: Place, widths: Widths) -> Int {
-  (current, furthest) = (place.current, place.furthest)
-  var room =
-    Label.current(current).advance(widths) + room_to_cover(furthest + 1, place.last(), widths)
+  (current, last_known) = (place.current, place.last_known)
+  var room = Label.current(current).advance(widths)
+    + room_to_cover(last_known + 1, place.final_page(), widths)
   if current > 1 {
     room += Label.link(1).advance(widths) + room_to_cover(2, current - 1, widths)
   }
 
-  if current < furthest {
-    room += room_to_cover(current + 1, furthest - 1, widths) + Label.link(furthest).advance(widths)
+  if current < last_known {
+    room += room_to_cover(current + 1, last_known - 1, widths)
+      + Label.link(last_known).advance(widths)
   }
 
   room
@@ -77,7 +78,7 @@ pub spec fn room_for_ends(place: Place, widths: Widths) -> Int {
 
 // Enough room for so many neighbors and jumps on each side. A jump may add a marker.
 spec fn room_for_pairs(neighbors: Int, jumps: Int, place: Place, widths: Widths) -> Int {
-  link = widths.widest_of_all_links(place.furthest) + widths.spacing
+  link = widths.widest_of_all_links(place.last_known) + widths.spacing
   2 * neighbors * link + 2 * jumps * (link + widths.gap + widths.spacing)
 }
 
@@ -101,8 +102,8 @@ pub spec fn suits_its_kind(
 pub spec fn has_halves_that_fit(labels: [Label], place: Place, widths: Widths, room: Int) -> Bool {
   opaque
 
-  every page in 1..=place.furthest {
-    if is_link_or_bound(page, place.current, place.furthest) {
+  every page in 1..=place.last_known {
+    if is_link_or_bound(page, place.current, place.last_known) {
       is_shown_if_it_fits(labels, page, widths, room)
     }
   }
@@ -112,14 +113,16 @@ pub spec fn has_halves_that_fit(labels: [Label], place: Place, widths: Widths, r
 pub spec fn keeps_seeking_order(labels: [Label], place: Place, widths: Widths, room: Int) -> Bool {
   opaque
 
-  (current, furthest) = (place.current, place.furthest)
-  (links, bounds) = (halving_links_of(current, furthest), bounds_within(current, 1, furthest))
+  (current, last_known) = (place.current, place.last_known)
+  (links, bounds) = (halving_links_of(current, last_known), bounds_within(current, 1, last_known))
   spare = room - room_to_start(place, widths) - Label.link(1).advance(widths)
-  far = room_for_far_link(furthest, widths)
+  far = room_for_far_link(last_known, widths)
   (if spare >= 0 { is_shown(labels, 1) })
     and (if spare >= far { is_in_reach(labels, links.forward, current) })
     and (if spare >= 2 * far { is_in_reach(labels, links.back, current) })
-    and (if spare >= 3 * far or (spare >= 2 * far and current == 1) { is_shown(labels, furthest) })
+    and (if spare >= 3 * far or (spare >= 2 * far and current == 1) {
+      is_shown(labels, last_known)
+    })
     and (if spare >= 4 * far { is_in_reach(labels, bounds.upper, current) })
     and if spare >= 5 * far { is_in_reach(labels, bounds.lower, current) }
 }
@@ -129,7 +132,7 @@ pub spec fn is_in_reach(labels: [Label], wanted: Page?, current: Page) -> Bool {
   if wanted is some(page) { (page - current).abs() <= 1 or is_shown(labels, page) }
 }
 
-// Enough room for any one link, and for the marker that it may add.
-pub spec fn room_for_far_link(last: Page, widths: Widths) -> Int {
-  widths.widest_of_all_links(last) + widths.gap + 2 * widths.spacing
+// A step is enough room for any one link, and for the marker that it may add.
+pub spec fn room_for_far_link(last_known: Page, widths: Widths) -> Int {
+  widths.widest_of_all_links(last_known) + widths.gap + 2 * widths.spacing
 }

@@ -38,7 +38,7 @@ export fn Pager.clicks(self, from: Int, to: Int, max_rows: Size? = none) -> Int
   goal = @total.checked_page(to)
 
   // Only the next button goes past the pages that are known, so that stretch needs no search.
-  edge = min(goal, @total.place_of(start).furthest)
+  edge = min(goal, @total.place_of(start).last_known)
   proof fewest_clicks_by_way_of_the_edge(self, start, edge, goal)
   proof if @has_room_to_seek() and max(start, goal) <= @total.known_pages() {
     seeking_takes_few_clicks(self, start, goal)
@@ -133,10 +133,10 @@ fn Pager.targets_of(self, page: Page) -> List<Page> {
 // The rows are for seeking, and have the seeking room for the pages that the total gives. No row
 // panics or runs forever, so the last part only supposes that there's the memory for one.
 pub spec fn Pager.has_room_to_seek(self) -> Bool {
-  last = @total.known_pages()
+  last_known = @total.known_pages()
   @is_seeking
-    and @room >= seeking_room(@widths, last)
-    and every page in 1..=last { @row_at(page) returns _ }
+    and @room >= seeking_room(@widths, last_known)
+    and every page in 1..=last_known { @row_at(page) returns _ }
 }
 
 // A button or a link leads from one page to the other.
@@ -173,7 +173,7 @@ pub spec fn Pager.fewest_clicks(self, from: Page, to: Page) -> Int {
 // The search needs the row of each page that's nearer than its goal, but stops a click short of the
 // way by buttons. If `to` isn't known to exist, the goal is the last page that is.
 pub spec fn Pager.rows_needed(self, from: Page, to: Page) -> Int {
-  goal = min(to, @total.place_of(from).furthest)
+  goal = min(to, @total.place_of(from).last_known)
   depth = min(@fewest_clicks(from, goal), (goal - from).abs() - 1)
   @pages_within(from, depth - 1)
 }

@@ -19,10 +19,10 @@ fn Pager.frame_at(self, place: Place) -> Frame {
   for_buttons = @room_kept_for_buttons(place)
 
   // With a known total, the width has to suit every page's link, or a button would move.
-  full_width = max(@room, for_buttons + widest_current_page(place.furthest, @widths))
+  full_width = max(@room, for_buttons + widest_current_page(place.last_known, @widths))
   between_buttons = full_width - buttons.room(@widths)
   if not place.may_continue
-      and measure_all_pages(place.furthest, @widths, between_buttons) is some(for_pages) {
+      and measure_all_pages(place.last_known, @widths, between_buttons) is some(for_pages) {
     Frame { buttons, width: min(full_width, for_buttons + for_pages), holds_every_page: true }
   } else {
     Frame { buttons, width: full_width, holds_every_page: false }
@@ -38,7 +38,7 @@ fn Pager.buttons_at(self, place: Place) -> Buttons {
 // on page 1 of exactly 3 pages or more. The next button sits at the far edge there and on page 2,
 // so it would move unless the two rows were equally wide. Links may use the difference.
 fn Pager.room_kept_for_buttons(self, place: Place) -> Int {
-  is_as_wide_as_page_2 = not place.may_continue and place.current == 1 and place.furthest >= 3
+  is_as_wide_as_page_2 = not place.may_continue and place.current == 1 and place.last_known >= 3
   if is_as_wide_as_page_2 { both_buttons.room(@widths) } else { @buttons_at(place).room(@widths) }
 }
 
@@ -60,15 +60,15 @@ fn measure_all_pages(last_known: Page, widths: Widths, limit: RowWidth) -> Int? 
 
 spec fn Pager.row_width(self, place: Place) -> Int {
   for_buttons = @room_kept_for_buttons(place)
-  widest = @widths.widest_of_all_links(place.furthest) + @widths.current_extra
+  widest = @widths.widest_of_all_links(place.last_known) + @widths.current_extra
   full_width = max(@room, for_buttons + widest)
   if place.may_continue { return full_width }
-  min(full_width, for_buttons + width_of_all_pages(place.furthest, @widths))
+  min(full_width, for_buttons + width_of_all_pages(place.last_known, @widths))
 }
 
 spec fn Pager.holds_every_page(self, place: Place, width: Int) -> Bool {
   not place.may_continue
-    and @buttons_at(place).room(@widths) + width_of_all_pages(place.furthest, @widths) <= width
+    and @buttons_at(place).room(@widths) + width_of_all_pages(place.last_known, @widths) <= width
 }
 
 spec fn width_of_all_pages(last_known: Page, widths: Widths) -> Int {

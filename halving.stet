@@ -31,15 +31,15 @@ fn most_zeros(lower: Page, upper: Page) -> ZeroCount {
   proved require upper - lower >= 2
   claim round_pages(lower, upper, result) > 0 and round_pages(lower, upper, result + 1) == 0
 
-  var zeros = 0, below: Int = lower, last = upper - 1
-  while below / 10 < last / 10 {
-    invariant 0 <= zeros < max_digits and 0 <= below < last
-    invariant below == lower / 10.power(zeros) and last == (upper - 1) / 10.power(zeros)
-    decreases last
+  var zeros = 0, low: Int = lower, high = upper - 1
+  while low / 10 < high / 10 {
+    invariant 0 <= zeros < max_digits and 0 <= low < high
+    invariant low == lower / 10.power(zeros) and high == (upper - 1) / 10.power(zeros)
+    decreases high
 
     zeros += 1
-    below /= 10
-    last /= 10
+    low /= 10
+    high /= 10
   }
 
   proof dropping_one_more_digit(lower, zeros)
@@ -49,22 +49,22 @@ fn most_zeros(lower: Page, upper: Page) -> ZeroCount {
 // The two pages that a page is the midpoint of. For either end of the list, they're its two ends.
 pub data Bounds { lower: Page, upper: Page }
 
-// Returns a page's bounds in a list of `last` pages. It takes at most four passes for each digit.
-pub fn bounds_of(page: Page, last: Page) -> Bounds {
-  claim result == bounds_within(page, 1, last)
-  claim if 1 < page < last {
-    is_midpoint(page, result.lower, result.upper) and result.upper <= last
+// Returns a page's bounds among the known pages. It takes at most four passes for each digit.
+pub fn bounds_of(page: Page, last_known: Page) -> Bounds {
+  claim result == bounds_within(page, 1, last_known)
+  claim if 1 < page < last_known {
+    is_midpoint(page, result.lower, result.upper) and result.upper <= last_known
   } else {
-    result.lower == 1 and result.upper == last
+    result.lower == 1 and result.upper == last_known
   }
 
-  var lower: Page = 1, upper = last
+  var lower: Page = 1, upper = last_known
   while lower < page < upper and midpoint(lower, upper) is some(middle) and middle != page {
-    invariant bounds_within(page, lower, upper) == bounds_within(page, 1, last)
-    invariant if 1 < page < last {
-      lower < page < upper <= last
+    invariant bounds_within(page, lower, upper) == bounds_within(page, 1, last_known)
+    invariant if 1 < page < last_known {
+      lower < page < upper <= last_known
     } else {
-      lower == 1 and upper == last
+      lower == 1 and upper == last_known
     }
 
     decreases upper - lower
@@ -133,13 +133,13 @@ pub spec fn depth_within(page: Page, lower: Page, upper: Page) -> Int {
   0
 }
 
-pub spec fn halving_links_of(page: Page, last: Page) -> HalvingLinks {
-  bounds = bounds_within(page, 1, last)
+pub spec fn halving_links_of(page: Page, last_known: Page) -> HalvingLinks {
+  bounds = bounds_within(page, 1, last_known)
   HalvingLinks { back: midpoint(bounds.lower, page), forward: midpoint(page, bounds.upper) }
 }
 
 // Whether `other` is one of this page's halving links or bounds.
-pub spec fn is_link_or_bound(other: Page, page: Page, last: Page) -> Bool {
-  (links, bounds) = (halving_links_of(page, last), bounds_within(page, 1, last))
+pub spec fn is_link_or_bound(other: Page, page: Page, last_known: Page) -> Bool {
+  (links, bounds) = (halving_links_of(page, last_known), bounds_within(page, 1, last_known))
   links.back == other or links.forward == other or bounds.lower == other or bounds.upper == other
 }

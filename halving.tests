@@ -20,6 +20,6 @@ test "a page's bounds are the pair that it's the midpoint of" {
 }
 
 test "the two ends are their own bounds" {
-  last = each(1, 2, 5000, max_page)
-  expect bounds_of(each(1, last), last) == Bounds { lower: 1, upper: last }
+  last_known = each(1, 2, 5000, max_page)
+  expect bounds_of(each(1, last_known), last_known) == Bounds { lower: 1, upper: last_known }
 }

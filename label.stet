@@ -64,9 +64,9 @@ pub spec fn shows_current(labels: [Label], current: Page) -> Bool {
   }
 }
 
-// No label names a page after `furthest`, apart from a gap whose end is unknown.
-pub spec fn stops_at(labels: [Label], furthest: Page) -> Bool {
-  every label in labels { label is :gap(_, none) or label.last_page() <= furthest }
+// No label names a page after `last_known`, apart from a gap whose end is unknown.
+pub spec fn stops_at(labels: [Label], last_known: Page) -> Bool {
+  every label in labels { label is :gap(_, none) or label.last_page() <= last_known }
 }
 
 // The row would overflow if a marker that hides just one page were swapped for that page's link.

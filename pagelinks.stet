@@ -76,11 +76,11 @@ export fn Pager.halving_links(self, current: Int) -> HalvingLinks fails NoSuchPa
   claim fails == not @total.allows(current)
   claim if fails NoSuchPage(failure) { failure.number == current }
   claim if succeeds {
-    result == halving.halving_links_of(current, @total.place_of(current).furthest)
+    result == halving.halving_links_of(current, @total.place_of(current).last_known)
   }
 
   place = @total.place_of(@total.checked_page(current))
-  bounds_of(place.current, place.furthest).links_from(place.current)
+  bounds_of(place.current, place.last_known).links_from(place.current)
 }
 
 // Returns the room for both buttons and the widest current page, in a list of `last` pages.
@@ -106,7 +106,7 @@ fn Pager.row_at(self, current: Page) -> Row {
   spec label_room = row.room_for_labels(@buttons_at(here), @widths, @room)
 
   claim label.shows_current(result.labels(), current)
-  claim label.is_unbroken(result.labels()) and label.stops_at(result.labels(), here.furthest)
+  claim label.is_unbroken(result.labels()) and label.stops_at(result.labels(), here.last_known)
   claim covers_list(result.labels(), here)
     or (result.items.size == 1 and label_room < room_to_start(here, @widths))
   claim is_open_only_if_unknown(result.labels(), here) and label.markers_are_apart(result.labels())
@@ -126,7 +126,7 @@ fn Pager.row_at(self, current: Page) -> Row {
   claim result.is_spaced_by(@widths.spacing) and result.width == @row_width(here)
   claim result.is_centered(@widths.spacing)
   claim if @holds_every_page(here, result.width) {
-    every page in 1..=here.furthest { label.is_shown(result.labels(), page) }
+    every page in 1..=here.last_known { label.is_shown(result.labels(), page) }
   }
 
   place = @total.place_of(current)
@@ -158,7 +158,7 @@ fn Total.known_pages(self) -> Page {
 }
 
 fn Total.place_of(self, current: Page) -> Place {
-  Place { current, furthest: max(@known_pages(), current), may_continue: self is not :exactly(_) }
+  Place { current, last_known: max(@known_pages(), current), may_continue: self is not :exactly(_) }
 }
 
 // Whether the list may have a page with this number.

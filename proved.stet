@@ -142,17 +142,18 @@ pub proof fn everything_has_its_measured_width(pager: Pager, current: Page) {
 pub proof fn everything_fits(pager: Pager, current: Page) {
   claim if pager.layout(current) returns row {
     row.is_spaced_by(pager.widths.spacing)
-      and row.width <= max(pager.room, least_room(pager.widths, last_known(pager.total, current)))
+      and row.width
+        <= max(pager.room, least_room(pager.widths, last_known_page(pager.total, current)))
   }
 }
 
 // The rule above would hold of any row if `least_room` could be larger than it has to be.
 pub proof fn least_room_is_what_the_widest_page_needs(widths: Widths, pages: PageCount) {
-  spec last = last_known(:exactly(pages), 1)
+  spec last_known = last_known_page(:exactly(pages), 1)
 
   claim if least_room(widths, pages) returns room {
-    (every page in 1..=last { room_for_one_page(page, widths) <= room })
-      and any page in 1..=last { room_for_one_page(page, widths) == room }
+    (every page in 1..=last_known { room_for_one_page(page, widths) <= room })
+      and any page in 1..=last_known { room_for_one_page(page, widths) == room }
   }
 }
 
@@ -161,21 +162,21 @@ pub proof fn least_room_is_what_the_widest_page_needs(widths: Widths, pages: Pag
 // move.
 pub proof fn row_fills_its_room_unless_every_page_fits(pager: Pager, current: Page) {
   spec widths = pager.widths
-  spec last = last_known(pager.total, current)
+  spec last_known = last_known_page(pager.total, current)
   spec freed = freed_room(pager, current)
-  spec keeps_next_still = pager.total is :exactly(_) and current == 1 and last >= 3
+  spec keeps_next_still = pager.total is :exactly(_) and current == 1 and last_known >= 3
   spec given_back = if keeps_next_still { 0 } else { freed }
-  spec room = max(pager.room, least_room(widths, last) - given_back)
+  spec room = max(pager.room, least_room(widths, last_known) - given_back)
   spec with_every_page = widths.previous
     + widths.spacing
-    + room_for_links(1, last, widths)
+    + room_for_links(1, last_known, widths)
     + widths.current_extra
     + widths.next
 
   claim if pager.layout(current) returns row {
     if pager.total is :exactly(_) and with_every_page - freed <= room {
       row.width == min(room, with_every_page - given_back)
-        and every page in 1..=last { is_shown(row.labels(), page) }
+        and every page in 1..=last_known { is_shown(row.labels(), page) }
     } else {
       row.width == room
     }
@@ -189,7 +190,7 @@ pub proof fn items_are_centered(pager: Pager, current: Page) {
 pub proof fn links_lead_to_known_pages(pager: Pager, current: Page) {
   claim if pager.layout(current) returns row {
     every item in row.items {
-      if item.label is :link(page) { page <= last_known(pager.total, current) }
+      if item.label is :link(page) { page <= last_known_page(pager.total, current) }
     }
   }
 }
@@ -217,7 +218,7 @@ pub proof fn skipped_pages_are_marked(pager: Pager, current: Page) {
 
   claim if pager.layout(current) returns row {
     end: Page? = if is_complete(pager.total, current) {
-      last_known(pager.total, current)
+      last_known_page(pager.total, current)
     } else {
       none
     }
@@ -236,7 +237,7 @@ pub proof fn markers_say_only_what_is_known(pager: Pager, current: Page) {
   claim if pager.layout(current) returns row {
     every item in row.items {
       match item.label {
-        :gap(_, some(last)) => last <= last_known(pager.total, current)
+        :gap(_, some(last)) => last <= last_known_page(pager.total, current)
         :gap(_, none) => not is_complete(pager.total, current)
         :link(_) | :current(_) => true
       }
@@ -251,18 +252,18 @@ pub proof fn markers_are_never_side_by_side(pager: Pager, current: Page) {
 pub proof fn no_end_is_hidden_that_would_fit(pager: Pager, current: Page) {
   claim if pager.layout(current) returns row {
     not hides_needlessly(row, 1, pager)
-      and not hides_needlessly(row, last_known(pager.total, current), pager)
+      and not hides_needlessly(row, last_known_page(pager.total, current), pager)
   }
 
   if pager.layout(current) returns row {
     items_fit_as_labels_do(row, 1, pager)
-    items_fit_as_labels_do(row, last_known(pager.total, current), pager)
+    items_fit_as_labels_do(row, last_known_page(pager.total, current), pager)
   }
 }
 
 // The run of pages around the current one couldn't be any longer, on either side.
 pub proof fn no_neighbor_is_hidden_that_would_fit(pager: Pager, current: Page, page: Page) {
-  require page <= last_known(pager.total, current)
+  require page <= last_known_page(pager.total, current)
 
   claim if pager.layout(current) returns row and is_next_neighbor(page, row.labels(), current) {
     not hides_needlessly(row, page, pager)
@@ -272,7 +273,7 @@ pub proof fn no_neighbor_is_hidden_that_would_fit(pager: Pager, current: Page, p
 }
 
 pub proof fn no_jump_is_hidden_that_would_fit(pager: Pager, current: Page, page: Page) {
-  require page <= last_known(pager.total, current), is_jump(page, current)
+  require page <= last_known_page(pager.total, current), is_jump(page, current)
 
   claim if pager.layout(current) returns row { not hides_needlessly(row, page, pager) }
 
@@ -285,18 +286,18 @@ pub proof fn ends_come_first(pager: Pager, current: Page) {
   require room_after_ends(pager, current) >= 0
 
   claim if pager.layout(current) returns row {
-    is_shown(row.labels(), 1) and is_shown(row.labels(), last_known(pager.total, current))
+    is_shown(row.labels(), 1) and is_shown(row.labels(), last_known_page(pager.total, current))
   }
 }
 
 // With room for two more links, the pages on each side of the current one are shown.
 pub proof fn nearest_neighbors_come_next(pager: Pager, current: Page, page: Page) {
-  spec last = last_known(pager.total, current)
-  spec link = pager.widths.widest_of_all_links(last) + pager.widths.spacing
+  spec last_known = last_known_page(pager.total, current)
+  spec link = pager.widths.widest_of_all_links(last_known) + pager.widths.spacing
 
   require not pager.is_seeking
   require room_after_ends(pager, current) >= 2 * link
-  require page <= last, (page - current).abs() == 1
+  require page <= last_known, (page - current).abs() == 1
 
   claim if pager.layout(current) returns row { is_shown(row.labels(), page) }
 }
@@ -304,17 +305,17 @@ pub proof fn nearest_neighbors_come_next(pager: Pager, current: Page, page: Page
 // Then each stride gets its two jumps in turn, with two more neighbors for every three strides.
 // - The order of `strides` is only tested.
 pub proof fn jumps_and_neighbors_take_turns(pager: Pager, current: Page, rank: Size, page: Page) {
-  spec last = last_known(pager.total, current)
-  spec link = pager.widths.widest_of_all_links(last) + pager.widths.spacing
+  spec last_known = last_known_page(pager.total, current)
+  spec link = pager.widths.widest_of_all_links(last_known) + pager.widths.spacing
   spec marker = pager.widths.gap + pager.widths.spacing
   spec neighbors = rank / 3 + 1
 
   require not pager.is_seeking
   require room_after_ends(pager, current) >= 2 * neighbors * link + 2 * (rank + 1) * (link + marker)
-  require page <= last
+  require page <= last_known
 
   claim if pager.layout(current) returns row
-      and strides(last) returns ranked
+      and strides(last_known) returns ranked
       and rank < ranked.size {
     if (page - current).abs() <= neighbors or is_nearest_multiple(page, ranked[rank], current) {
       is_shown(row.labels(), page)
@@ -322,7 +323,7 @@ pub proof fn jumps_and_neighbors_take_turns(pager: Pager, current: Page, rank: S
   }
 
   if pager.layout(current) returns row {
-    place = Place { current, furthest: last, may_continue: pager.total is not :exactly(_) }
+    place = Place { current, last_known, may_continue: pager.total is not :exactly(_) }
     room = room_for_labels(buttons_of(row), pager.widths, pager.room)
     each_stride_gets_its_turn(row.labels(), place, pager.widths, room, rank, page)
   }
@@ -333,12 +334,12 @@ pub proof fn no_halving_link_or_bound_is_hidden_that_would_fit(
   current: Page,
   page: Page,
 ) {
-  require pager.is_seeking, is_link_or_bound(page, current, last_known(pager.total, current))
+  require pager.is_seeking, is_link_or_bound(page, current, last_known_page(pager.total, current))
 
   claim if pager.layout(current) returns row { not hides_needlessly(row, page, pager) }
 
   if pager.layout(current) returns row {
-    prove page <= last_known(pager.total, current)
+    prove page <= last_known_page(pager.total, current)
     items_fit_as_labels_do(row, page, pager)
   }
 }
@@ -347,10 +348,10 @@ pub proof fn no_halving_link_or_bound_is_hidden_that_would_fit(
 // brings the last known page, then the upper bound, and then the lower.
 pub proof fn seeking_row_spends_its_room_in_order(pager: Pager, current: Page) {
   spec widths = pager.widths
-  spec last = last_known(pager.total, current)
-  spec bounds = bounds_within(current, 1, last)
-  spec spare = pager.room + freed_room(pager, current) - seeking_room(widths, last)
-  spec far = widths.widest_of_all_links(last) + widths.gap + 2 * widths.spacing
+  spec last_known = last_known_page(pager.total, current)
+  spec bounds = bounds_within(current, 1, last_known)
+  spec spare = pager.room + freed_room(pager, current) - seeking_room(widths, last_known)
+  spec far = widths.widest_of_all_links(last_known) + widths.gap + 2 * widths.spacing
 
   require pager.is_seeking
 
@@ -358,7 +359,7 @@ pub proof fn seeking_row_spends_its_room_in_order(pager: Pager, current: Page) {
     (if spare >= -2 * far { is_shown(row.labels(), 1) })
       and (if spare >= -far { is_in_reach(row.labels(), links.forward, current) })
       and (if spare >= 0 { is_in_reach(row.labels(), links.back, current) })
-      and (if spare >= far { is_shown(row.labels(), last) })
+      and (if spare >= far { is_shown(row.labels(), last_known) })
       and (if spare >= 2 * far { is_in_reach(row.labels(), bounds.upper, current) })
       and if spare >= 3 * far { is_in_reach(row.labels(), bounds.lower, current) }
   }
@@ -366,7 +367,7 @@ pub proof fn seeking_row_spends_its_room_in_order(pager: Pager, current: Page) {
 
 // The rule above would hold of any row if `seeking_room` could be larger than it has to be.
 pub proof fn seeking_room_is_what_its_row_needs(widths: Widths, pages: PageCount) {
-  spec widest = widths.widest_of_all_links(last_known(:exactly(pages), 1))
+  spec widest = widths.widest_of_all_links(last_known_page(:exactly(pages), 1))
   spec items = widths.link(1) + widest + (widest + widths.current_extra) + widest + 4 * widths.gap
 
   claim seeking_room(widths, pages) == widths.previous + items + widths.next + 9 * widths.spacing
@@ -434,8 +435,8 @@ pub spec fn hides_needlessly(row: Row, page: Page, pager: Pager) -> Bool {
 // The room that's left by the buttons, the current page, the two ends and the markers beside them.
 pub spec fn room_after_ends(pager: Pager, current: Page) -> Int {
   widths = pager.widths
-  furthest = last_known(pager.total, current)
-  place = Place { current, furthest, may_continue: pager.total is not :exactly(_) }
+  last_known = last_known_page(pager.total, current)
+  place = Place { current, last_known, may_continue: pager.total is not :exactly(_) }
   taken = widths.previous + widths.spacing + room_for_ends(place, widths) + widths.next
   pager.room + freed_room(pager, current) - taken
 }
@@ -454,7 +455,7 @@ pub spec fn is_unmoved(one: Button, other: Button) -> Bool {
 }
 
 // The last page that's known to exist, given that the reader is on `current`.
-pub spec fn last_known(total: Total, current: Page) -> Page {
+pub spec fn last_known_page(total: Total, current: Page) -> Page {
   match total {
     :exactly(pages) | :at_least(pages) => max(pages, current)
     :unknown => current
@@ -463,7 +464,7 @@ pub spec fn last_known(total: Total, current: Page) -> Page {
 
 // No page can come after the last known one.
 pub spec fn is_complete(total: Total, current: Page) -> Bool {
-  not total.allows(last_known(total, current) + 1)
+  not total.allows(last_known_page(total, current) + 1)
 }
 
 // The width of a row such as `< [57] >`.

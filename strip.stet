@@ -13,18 +13,18 @@ import ./label {
 }
 import ./measures { Page, Widths, max_page, room_for_links, runs_add_up }
 
-// Where the reader is. `furthest` is the last page that's known to exist.
-pub data Place { current: Page, furthest: Page, may_continue: Bool } where current <= furthest
+// Where the reader is, and the last page that's known to exist.
+pub data Place { current: Page, last_known: Page, may_continue: Bool } where current <= last_known
 
-// Returns the list's last page, if that's known.
-pub fn Place.last(self) -> Page? {
-  if @may_continue and @furthest < max_page { none } else { @furthest }
+// Returns the page that ends the list, or none if more may follow the last known page.
+pub fn Place.final_page(self) -> Page? {
+  if @may_continue and @last_known < max_page { none } else { @last_known }
 }
 
 pub fn Place.before(self) -> Page? { Page.of(@current - 1) }
 
 pub fn Place.after(self) -> Page? {
-  if @last() == @current { none } else { Page.of(@current + 1) }
+  if @final_page() == @current { none } else { Page.of(@current + 1) }
 }
 
 pub type Strip {
@@ -38,7 +38,7 @@ pub type Strip {
   claim is_unbroken(@labels)
   claim covers_list(@labels, @place)
   claim shows_current(@labels, @place.current)
-  claim stops_at(@labels, @place.furthest)
+  claim stops_at(@labels, @place.last_known)
   claim markers_save_room(@labels, @widths) and markers_are_apart(@labels)
   claim is_open_only_if_unknown(@labels, @place)
   claim every pub method { @grew_from(old self) }
@@ -50,7 +50,7 @@ pub fn Strip.new(place: Place, widths: Widths, room: Size) -> Strip? {
     strip.place == place and strip.widths == widths and strip.room == room and strip.is_bare()
   }
 
-  (labels, used) = try split_gap(1, place.last(), :current(place.current), widths, room)
+  (labels, used) = try split_gap(1, place.final_page(), :current(place.current), widths, room)
   Strip { place, widths, room, labels, used }
 }
 
@@ -58,18 +58,18 @@ pub fn Strip.new(place: Place, widths: Widths, room: Size) -> Strip? {
 pub fn Strip.offer(edit self, number: Int) -> ignorable Bool {
   spec enough = old @used + (old self).most_room_to_show(number)
 
-  claim result == (1 <= number <= @place.furthest and @shows(number))
+  claim result == (1 <= number <= @place.last_known and @shows(number))
   claim @is_done_with(number)
   claim if @shows(number) { @used <= enough } else { enough > @room }
   claim if (old self).shows(number) or not result { identical(self, old self) }
   claim every marker in old @labels {
-    if marker.hides(number) and number <= @place.furthest {
+    if marker.hides(number) and number <= @place.last_known {
       result == (old @used + marker.room_to_show(number, @widths) <= @room)
         and if result { @has_split(marker, number, old self) }
     }
   }
 
-  if number < 1 or number > @place.furthest { return false }
+  if number < 1 or number > @place.last_known { return false }
   at = @labels.partition_point(label => label.first_page() <= number) - 1
   prove every i in 0..@labels.size {
     (i == at) == (@labels[i].first_page() <= number <= @labels[i].last_page())
@@ -183,13 +183,13 @@ fn measure_cover(first: Int, last: Int?, widths: Widths, limit: Size) -> Size? {
 pub spec fn covers_list(labels: [Label], place: Place) -> Bool {
   labels.size > 0
     and labels[0].first_page() == 1
-    and labels[labels.size - 1].last_page() == (place.last() else max_page)
+    and labels[labels.size - 1].last_page() == (place.final_page() else max_page)
 }
 
 // A marker only lacks a last page if the list does.
 pub spec fn is_open_only_if_unknown(labels: [Label], place: Place) -> Bool {
   every label in labels {
-    if label is :gap(_, none) { place.last() is none }
+    if label is :gap(_, none) { place.final_page() is none }
   }
 }
 
@@ -218,22 +218,24 @@ pub spec fn Strip.is_done_with(self, number: Int) -> Bool { @shows(number) or @r
 
 // The page is shown, unless it isn't known to exist.
 pub spec fn Strip.shows(self, number: Int) -> Bool {
-  if 1 <= number <= @place.furthest { is_shown(@labels, number) }
+  if 1 <= number <= @place.last_known { is_shown(@labels, number) }
 }
 
 pub spec fn Strip.hides(self, number: Int) -> Bool {
-  1 <= number <= (@place.last() else max_page) and not is_shown(@labels, number)
+  1 <= number <= (@place.final_page() else max_page) and not is_shown(@labels, number)
 }
 
 // No link has been added yet.
 pub spec fn Strip.is_bare(self) -> Bool {
-  @used == room_to_start(@place, @widths)
-    and every label in @labels { is_part(label, @place.current, 1, @place.last(), @widths) }
+  @used == room_to_start(@place, @widths) and every label in @labels {
+    is_part(label, @place.current, 1, @place.final_page(), @widths)
+  }
 }
 
 // The least room for a row that accounts for every page, such as `… [57] …`.
 pub spec fn room_to_start(place: Place, widths: Widths) -> Int {
-  Label.current(place.current).advance(widths) + room_beside(place.current, 1, place.last(), widths)
+  Label.current(place.current).advance(widths)
+    + room_beside(place.current, 1, place.final_page(), widths)
 }
 
 // A link to `page` has taken this marker's place, and the other markers are as they were.

@@ -1,7 +1,8 @@
 import ./measures { terminal_widths }
 
 fn at_page(current: Page, room: Size, may_continue: Bool = false) -> Strip {
-  Strip(Place { current, furthest: 99, may_continue }, terminal_widths, room) else panic("no room")
+  Strip(Place { current, last_known: 99, may_continue }, terminal_widths, room)
+    else panic("no room")
 }
 
 fn Strip.text(self) -> Text { @labels.map(label => "{label}").join(" ") }
@@ -45,7 +46,7 @@ test "a page that's narrower than a marker never gets one, which leaves room for
   // Page 2 is wider than a marker, and page 4 is narrower.
   widths = Widths { digits: [1, 1, 3, 1, 1, 1, 1, 1, 1, 1], gap: 2, previous: 0, next: 0 }
   var strip =
-    Strip(Place { current: 3, furthest: 4, may_continue: false }, widths, 6) else panic("no room")
+    Strip(Place { current: 3, last_known: 4, may_continue: false }, widths, 6) else panic("no room")
   strip.offer(1)
   expect strip.text() == "1 … [3] 4" and strip.used == 5
   strip.fill_single_gaps()

@@ -8,7 +8,7 @@ spec fn has_been_offered_its_ends(strip: Strip, place: Place, widths: Widths, ro
     and strip.widths == widths
     and strip.room == room
     and strip.is_done_with(1)
-    and strip.is_done_with(place.furthest)
+    and strip.is_done_with(place.last_known)
 }
 
 spec fn is_done_with_jumps(strip: Strip, stride: Stride) -> Bool {
@@ -17,8 +17,8 @@ spec fn is_done_with_jumps(strip: Strip, stride: Stride) -> Bool {
 }
 
 spec fn is_done_with_halves(strip: Strip) -> Bool {
-  every page in 1..=strip.place.furthest {
-    if is_link_or_bound(page, strip.place.current, strip.place.furthest) {
+  every page in 1..=strip.place.last_known {
+    if is_link_or_bound(page, strip.place.current, strip.place.last_known) {
       is_done_or_adjacent(strip, page)
     }
   }
@@ -33,46 +33,46 @@ spec fn is_done_or_adjacent(strip: Strip, wanted: Page?) -> Bool {
 // The run goes this far on each side, or else to the end of the known pages.
 spec fn Neighbors.reach(self, distance: Int, place: Place) -> Bool {
   @first <= max(place.current - distance, 1)
-    and @last >= min(place.current + distance, place.furthest)
+    and @last >= min(place.current + distance, place.last_known)
 }
 
 spec fn Neighbors.are_shown(self, strip: Strip) -> Bool {
-  @first <= strip.place.current <= @last <= strip.place.furthest
+  @first <= strip.place.current <= @last <= strip.place.last_known
     and every page in @first..=@last { strip.shows(page) }
 }
 
 spec fn Neighbors.is_stuck(self, strip: Strip) -> Bool {
-  (@last >= strip.place.furthest or strip.refuses(@last + 1))
+  (@last >= strip.place.last_known or strip.refuses(@last + 1))
     and (@first == 1 or strip.refuses(@first - 1))
 }
 
 proof fn ends_take_more_than_the_start(place: Place, widths: Widths) {
   spec current = place.current
-  spec furthest = place.furthest
+  spec last_known = place.last_known
 
   claim if current > 1 {
     room_to_cover(1, current - 1, widths)
       <= Label.link(1).advance(widths) + room_to_cover(2, current - 1, widths)
   }
 
-  claim if current < furthest {
-    room_to_cover(current + 1, place.last(), widths)
-      <= room_to_cover(current + 1, furthest - 1, widths)
-        + Label.link(furthest).advance(widths)
-        + room_to_cover(furthest + 1, place.last(), widths)
+  claim if current < last_known {
+    room_to_cover(current + 1, place.final_page(), widths)
+      <= room_to_cover(current + 1, last_known - 1, widths)
+        + Label.link(last_known).advance(widths)
+        + room_to_cover(last_known + 1, place.final_page(), widths)
   }
 
   // Each end splits the gap on its own side.
   if current > 1 { splitting_saves_nothing(1, 1, current - 1, widths) }
-  if current < furthest {
+  if current < last_known {
     // If the list may continue, this gap goes on past the last known page.
-    splitting_saves_nothing(current + 1, furthest, place.last(), widths)
+    splitting_saves_nothing(current + 1, last_known, place.final_page(), widths)
   }
 }
 
 proof fn no_neighbor_fits(neighbors: Neighbors, strip: Strip) {
   require neighbors.are_shown(strip), neighbors.is_stuck(strip)
-  claim every page in 1..=strip.place.furthest {
+  claim every page in 1..=strip.place.last_known {
     if is_next_neighbor(page, strip.labels, strip.place.current) { strip.is_done_with(page) }
   }
 }
@@ -81,16 +81,16 @@ proof fn no_jump_fits(ranked: [Stride], strip: Strip) {
   spec place = strip.place
 
   require every stride: Stride {
-    if is_round(stride) and stride < place.furthest { ranked.has(stride) }
+    if is_round(stride) and stride < place.last_known { ranked.has(stride) }
   }
 
   require every stride in ranked { is_done_with_jumps(strip, stride) }
 
-  claim every page in 1..place.furthest {
+  claim every page in 1..place.last_known {
     if is_jump(page, place.current) { strip.is_done_with(page) }
   }
 
-  prove every page in 1..place.furthest {
+  prove every page in 1..place.last_known {
     every stride: Stride {
       if is_round(stride) and is_nearest_multiple(page, stride, place.current) {
         strip.is_done_with(page)
@@ -121,18 +121,18 @@ pub proof fn each_stride_gets_its_turn(
   rank: Size,
   page: Page,
 ) {
-  require keeps_priorities(labels, place, widths, room), page <= place.furthest
+  require keeps_priorities(labels, place, widths, room), page <= place.last_known
   require room_for_ends(place, widths) + room_for_pairs(rank / 3 + 1, rank + 1, place, widths)
     <= room
 
-  claim if strides(place.furthest) returns ranked and rank < ranked.size {
+  claim if strides(place.last_known) returns ranked and rank < ranked.size {
     if (page - place.current).abs() <= rank / 3 + 1
         or is_nearest_multiple(page, ranked[rank], place.current) {
       is_shown(labels, page)
     }
   }
 
-  if strides(place.furthest) returns ranked
+  if strides(place.last_known) returns ranked
       and rank < ranked.size
       and is_nearest_multiple(page, ranked[rank], place.current) {
     nearest_multiple_is_a_jump(page, ranked[rank], place.current)
@@ -141,7 +141,7 @@ pub proof fn each_stride_gets_its_turn(
 
 pub proof fn all_labels_take_their_room(place: Place, widths: Widths) {
   claim if all_labels(place) returns labels {
-    room_used(labels, widths) == widths.current_extra + room_for_links(1, place.furthest, widths)
+    room_used(labels, widths) == widths.current_extra + room_for_links(1, place.last_known, widths)
   }
 
   // This saves a long search.

@@ -31,7 +31,7 @@ proof fn buttons_get_there(pager: Pager, from: Page, to: Page) {
 
 // Each page after the last known one is a click further away than the page before it.
 proof fn past_the_known_pages(pager: Pager, start: Page, edge: Page, to_edge: Int, goal: Page) {
-  require edge == pager.total.place_of(start).furthest, edge <= goal, pager.total.allows(goal)
+  require edge == pager.total.place_of(start).last_known, edge <= goal, pager.total.allows(goal)
   require pager.is_fewest(start, edge, to_edge)
   decreases goal
   claim pager.is_fewest(start, goal, to_edge + (goal - edge))
@@ -43,7 +43,8 @@ proof fn past_the_known_pages(pager: Pager, start: Page, edge: Page, to_edge: In
 }
 
 proof fn no_unknown_page_is_skipped(pager: Pager, start: Page, page: Page, clicks: Int) {
-  require page >= pager.total.place_of(start).furthest, not pager.is_within(start, page, clicks - 1)
+  require page >= pager.total.place_of(start).last_known,
+    not pager.is_within(start, page, clicks - 1)
   claim every later: Page {
     if later > page { not pager.is_within(start, later, clicks) }
   }
@@ -71,7 +72,7 @@ proof fn fewest_clicks_is_the_least(pager: Pager, from: Page, to: Page) {
 
 proof fn fewest_clicks_by_way_of_the_edge(pager: Pager, start: Page, edge: Page, goal: Page) {
   require pager.total.allows(start), pager.total.allows(goal)
-  require edge == min(goal, pager.total.place_of(start).furthest)
+  require edge == min(goal, pager.total.place_of(start).last_known)
   claim pager.is_fewest(start, goal, pager.fewest_clicks(start, edge) + (goal - edge))
 
   fewest_clicks_is_the_least(pager, start, edge)

@@ -39,15 +39,15 @@ proof fn nearest_roundest_page_is_the_midpoint(page: Int, lower: Page, upper: Pa
   }
 }
 
-pub proof fn four_splits_settle_each_digit(page: Page, last: Page) {
-  spec digits = digit_count(last)
+pub proof fn four_splits_settle_each_digit(page: Page, last_known: Page) {
+  spec digits = digit_count(last_known)
 
-  require 1 < page < last
+  require 1 < page < last_known
 
-  claim depth_within(page, 1, last) < 4 * digits
+  claim depth_within(page, 1, last_known) < 4 * digits
 
-  digits_bound_a_number(last)
-  splits_use_up_round_pages(page, 1, last, digits - 1, 4)
+  digits_bound_a_number(last_known)
+  splits_use_up_round_pages(page, 1, last_known, digits - 1, 4)
 }
 
 proof fn digits_bound_a_number(number: Page) {

@@ -88,7 +88,7 @@ proof fn refused_pages_stay_refused(
 }
 
 pub proof fn done_pages_are_shown_if_they_fit(strip: Strip) {
-  claim every page in 1..=strip.place.furthest {
+  claim every page in 1..=strip.place.last_known {
     if strip.is_done_with(page) {
       is_shown_if_it_fits(strip.labels, page, strip.widths, strip.room)
     }
@@ -100,7 +100,7 @@ pub proof fn done_pages_are_shown_if_they_fit(strip: Strip) {
 pub proof fn hidden_page_has_a_marker(strip: Strip, page: Page) {
   claim strip.shows(page) or any label in strip.labels { label.hides(page) }
 
-  if page <= strip.place.furthest { some_label_has_the_page(strip.labels, page) }
+  if page <= strip.place.last_known { some_label_has_the_page(strip.labels, page) }
 }
 
 proof fn some_label_has_the_page(labels: [Label], page: Page) {
