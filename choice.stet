@@ -2,7 +2,7 @@
 
 part choice_rules, proofs/choice
 
-import ./halving { bounds_of, bounds_within, halving_links_of, is_link_or_bound }
+import ./halving { bounds_of, bounds_within, halving_links_of, is_halving_link_or_bound }
 import ./jumps {
   Stride, is_jump, is_nearest_multiple, is_round, jump_back, jump_forward,
   nearest_multiple_is_a_jump, strides,
@@ -48,7 +48,7 @@ pub fn choose_labels(place: Place, widths: Widths, room: Size, is_seeking: Bool)
 
   ranked = strides(place.last_known)
   var neighbors = Neighbors { first: place.current, last: place.current }
-  offer_links(edit strip, edit neighbors, ranked)
+  offer_neighbors_and_jumps(edit strip, edit neighbors, ranked)
   strip.fill_single_gaps()
 
   proof if is_seeking {
@@ -94,7 +94,7 @@ fn start_reading_row(place: Place, widths: Widths, room: Size) -> Strip? {
 fn start_seeking_row(place: Place, widths: Widths, room: Size) -> Strip? {
   claim (result is none) == (room < room_to_start(place, widths))
   claim if result is some(strip) { has_been_offered_its_ends(strip, place, widths, room) }
-  claim if result is some(strip) { is_done_with_halves(strip) }
+  claim if result is some(strip) { is_done_with_halving_links_and_bounds(strip) }
   claim if result is some(strip) { keeps_seeking_order(strip.labels, place, widths, room) }
 
   var strip = try Strip(place, widths, room)
@@ -111,12 +111,12 @@ fn start_seeking_row(place: Place, widths: Widths, room: Size) -> Strip? {
 
 // A page that a button reaches waits for its turn as a neighbor.
 fn offer_beyond_buttons(edit strip: Strip, wanted: Page?) {
-  spec far = room_for_far_link(old strip.place.last_known, old strip.widths)
+  spec step = room_for_step(old strip.place.last_known, old strip.widths)
 
   proved require if wanted is some(page) { page <= strip.place.last_known }
   claim strip.grew_from(old strip) and is_done_or_adjacent(strip, wanted)
-  claim strip.used <= old strip.used + if wanted is none { 0 } else { far }
-  claim if old strip.used + far <= strip.room {
+  claim strip.used <= old strip.used + if wanted is none { 0 } else { step }
+  claim if old strip.used + step <= strip.room {
     is_in_reach(strip.labels, wanted, strip.place.current)
   }
 
@@ -124,7 +124,7 @@ fn offer_beyond_buttons(edit strip: Strip, wanted: Page?) {
 }
 
 // Offers neighbors and jumps, in order of their use to the reader.
-fn offer_links(edit strip: Strip, edit neighbors: Neighbors, ranked: [Stride]) {
+fn offer_neighbors_and_jumps(edit strip: Strip, edit neighbors: Neighbors, ranked: [Stride]) {
   spec place = old strip.place
   spec widths = old strip.widths
   spec spare = old strip.room - old strip.used
@@ -137,9 +137,10 @@ fn offer_links(edit strip: Strip, edit neighbors: Neighbors, ranked: [Stride]) {
   for rank, stride in ranked {
     invariant strip.grew_from(old strip) and neighbors.are_shown(strip)
     invariant every i in 0..rank { is_done_with_jumps(strip, ranked[i]) }
-    invariant strip.used - old strip.used <= room_for_pairs((rank + 2) / 3, rank, place, widths)
-    invariant if room_for_pairs((rank + 2) / 3, rank, place, widths) <= spare {
-      neighbors.reach((rank + 2) / 3, place)
+    invariant strip.used - old strip.used
+      <= room_for_pairs(neighbors_after(rank), rank, place, widths)
+    invariant if room_for_pairs(neighbors_after(rank), rank, place, widths) <= spare {
+      neighbors.reach(neighbors_after(rank), place)
     }
 
     invariant if rank > 0 {

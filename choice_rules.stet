@@ -24,7 +24,7 @@ pub spec fn is_next_neighbor(page: Int, labels: [Label], current: Page) -> Bool 
 }
 
 // In a reading row, the ends get the room first, and the neighbors and jumps share the rest.
-pub spec fn keeps_priorities(labels: [Label], place: Place, widths: Widths, room: Int) -> Bool {
+pub spec fn keeps_reading_order(labels: [Label], place: Place, widths: Widths, room: Int) -> Bool {
   opaque
 
   spare = room - room_for_ends(place, widths)
@@ -42,11 +42,16 @@ spec fn shares_room(
 ) -> Bool {
   (if room_for_pairs(1, 0, place, widths) <= spare { shows_neighbors(labels, place, 1) })
     and every rank, stride in ranked {
-      if room_for_pairs(rank / 3 + 1, rank + 1, place, widths) <= spare {
-        shows_neighbors(labels, place, rank / 3 + 1) and shows_jumps(labels, place, stride)
+      if room_for_pairs(neighbors_after(rank + 1), rank + 1, place, widths) <= spare {
+        shows_neighbors(labels, place, neighbors_after(rank + 1))
+          and shows_jumps(labels, place, stride)
       }
     }
 }
+
+// How many neighbors each side has been offered once so many strides have had their turn. One comes
+// before the first stride, another before the fourth, and so on.
+spec fn neighbors_after(turns: Int) -> Int { (turns + 2) / 3 }
 
 spec fn shows_neighbors(labels: [Label], place: Place, distance: Int) -> Bool {
   every page in 1..=place.last_known {
@@ -91,19 +96,24 @@ pub spec fn suits_its_kind(
   is_seeking: Bool,
 ) -> Bool {
   if is_seeking {
-    has_halves_that_fit(labels, place, widths, room)
+    has_halving_links_and_bounds_that_fit(labels, place, widths, room)
       and keeps_seeking_order(labels, place, widths, room)
   } else {
-    keeps_priorities(labels, place, widths, room)
+    keeps_reading_order(labels, place, widths, room)
   }
 }
 
 // No halving link or bound is left out if a link to it would fit.
-pub spec fn has_halves_that_fit(labels: [Label], place: Place, widths: Widths, room: Int) -> Bool {
+pub spec fn has_halving_links_and_bounds_that_fit(
+  labels: [Label],
+  place: Place,
+  widths: Widths,
+  room: Int,
+) -> Bool {
   opaque
 
   every page in 1..=place.last_known {
-    if is_link_or_bound(page, place.current, place.last_known) {
+    if is_halving_link_or_bound(page, place.current, place.last_known) {
       is_shown_if_it_fits(labels, page, widths, room)
     }
   }
@@ -116,15 +126,15 @@ pub spec fn keeps_seeking_order(labels: [Label], place: Place, widths: Widths, r
   (current, last_known) = (place.current, place.last_known)
   (links, bounds) = (halving_links_of(current, last_known), bounds_within(current, 1, last_known))
   spare = room - room_to_start(place, widths) - Label.link(1).advance(widths)
-  far = room_for_far_link(last_known, widths)
+  step = room_for_step(last_known, widths)
   (if spare >= 0 { is_shown(labels, 1) })
-    and (if spare >= far { is_in_reach(labels, links.forward, current) })
-    and (if spare >= 2 * far { is_in_reach(labels, links.back, current) })
-    and (if spare >= 3 * far or (spare >= 2 * far and current == 1) {
+    and (if spare >= step { is_in_reach(labels, links.forward, current) })
+    and (if spare >= 2 * step { is_in_reach(labels, links.back, current) })
+    and (if spare >= 3 * step or (spare >= 2 * step and current == 1) {
       is_shown(labels, last_known)
     })
-    and (if spare >= 4 * far { is_in_reach(labels, bounds.upper, current) })
-    and if spare >= 5 * far { is_in_reach(labels, bounds.lower, current) }
+    and (if spare >= 4 * step { is_in_reach(labels, bounds.upper, current) })
+    and if spare >= 5 * step { is_in_reach(labels, bounds.lower, current) }
 }
 
 // If there's such a page, it's shown or a button reaches it.
@@ -133,6 +143,6 @@ pub spec fn is_in_reach(labels: [Label], wanted: Page?, current: Page) -> Bool {
 }
 
 // A step is enough room for any one link, and for the marker that it may add.
-pub spec fn room_for_far_link(last_known: Page, widths: Widths) -> Int {
+pub spec fn room_for_step(last_known: Page, widths: Widths) -> Int {
   widths.widest_of_all_links(last_known) + widths.gap + 2 * widths.spacing
 }

@@ -139,7 +139,7 @@ pub spec fn halving_links_of(page: Page, last_known: Page) -> HalvingLinks {
 }
 
 // Whether `other` is one of this page's halving links or bounds.
-pub spec fn is_link_or_bound(other: Page, page: Page, last_known: Page) -> Bool {
+pub spec fn is_halving_link_or_bound(other: Page, page: Page, last_known: Page) -> Bool {
   (links, bounds) = (halving_links_of(page, last_known), bounds_within(page, 1, last_known))
   links.back == other or links.forward == other or bounds.lower == other or bounds.upper == other
 }

@@ -150,6 +150,7 @@ fn Total.checked_page(self, number: Int) -> Page {
   page
 }
 
+// Returns how many pages the total alone says there are. A reader may have gone past them.
 fn Total.known_pages(self) -> Page {
   match self {
     :exactly(pages) | :at_least(pages) => max(pages, 1)

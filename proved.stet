@@ -2,7 +2,7 @@
 // proofs. `layout` itself claims that it returns a row for every page of the list.
 
 import ./choice { each_stride_gets_its_turn, is_in_reach, is_next_neighbor, room_for_ends }
-import ./halving { bounds_within, is_link_or_bound }
+import ./halving { bounds_within, is_halving_link_or_bound }
 import ./jumps { is_jump, is_nearest_multiple, strides }
 import ./label {
   Label, is_shown, is_shown_if_it_fits, markers_are_apart, room_beside, room_used,
@@ -334,7 +334,8 @@ pub proof fn no_halving_link_or_bound_is_hidden_that_would_fit(
   current: Page,
   page: Page,
 ) {
-  require pager.is_seeking, is_link_or_bound(page, current, last_known_page(pager.total, current))
+  require pager.is_seeking,
+    is_halving_link_or_bound(page, current, last_known_page(pager.total, current))
 
   claim if pager.layout(current) returns row { not hides_needlessly(row, page, pager) }
 
@@ -351,17 +352,17 @@ pub proof fn seeking_row_spends_its_room_in_order(pager: Pager, current: Page) {
   spec last_known = last_known_page(pager.total, current)
   spec bounds = bounds_within(current, 1, last_known)
   spec spare = pager.room + freed_room(pager, current) - seeking_room(widths, last_known)
-  spec far = widths.widest_of_all_links(last_known) + widths.gap + 2 * widths.spacing
+  spec step = widths.widest_of_all_links(last_known) + widths.gap + 2 * widths.spacing
 
   require pager.is_seeking
 
   claim if pager.layout(current) returns row and pager.halving_links(current) returns links {
-    (if spare >= -2 * far { is_shown(row.labels(), 1) })
-      and (if spare >= -far { is_in_reach(row.labels(), links.forward, current) })
+    (if spare >= -2 * step { is_shown(row.labels(), 1) })
+      and (if spare >= -step { is_in_reach(row.labels(), links.forward, current) })
       and (if spare >= 0 { is_in_reach(row.labels(), links.back, current) })
-      and (if spare >= far { is_shown(row.labels(), last_known) })
-      and (if spare >= 2 * far { is_in_reach(row.labels(), bounds.upper, current) })
-      and if spare >= 3 * far { is_in_reach(row.labels(), bounds.lower, current) }
+      and (if spare >= step { is_shown(row.labels(), last_known) })
+      and (if spare >= 2 * step { is_in_reach(row.labels(), bounds.upper, current) })
+      and if spare >= 3 * step { is_in_reach(row.labels(), bounds.lower, current) }
   }
 }
 
@@ -373,7 +374,7 @@ pub proof fn seeking_room_is_what_its_row_needs(widths: Widths, pages: PageCount
   claim seeking_room(widths, pages) == widths.previous + items + widths.next + 9 * widths.spacing
 }
 
-// `clicks` claims that its count is the fewest steps of `is_one_click`. Those are the real clicks.
+// `clicks` claims that its count is the fewest moves by `is_one_click`. Those are the real clicks.
 pub proof fn one_click_is_what_the_row_offers(pager: Pager, from: Page, to: Page) {
   claim if pager.layout(from) returns row { pager.is_one_click(from, to) == row.leads_to(to) }
 
@@ -387,26 +388,26 @@ pub proof fn one_click_is_what_the_row_offers(pager: Pager, from: Page, to: Page
 
 // No reader can beat the count, whichever pages they go through.
 pub proof fn no_route_is_shorter_than_the_count(pager: Pager, route: [Page], max_rows: Size?) {
-  spec steps = route.size - 1
+  spec moves = route.size - 1
 
   require route.size > 0
-  require every i in 0..steps { pager.is_one_click(route[i], route[i + 1]) }
+  require every i in 0..moves { pager.is_one_click(route[i], route[i + 1]) }
 
-  claim if pager.clicks(route[0], route[steps], max_rows) returns count { count <= steps }
+  claim if pager.clicks(route[0], route[moves], max_rows) returns count { count <= moves }
 
-  if pager.clicks(route[0], route[steps], max_rows) returns count and count > steps {
-    route_gets_there(pager, route, steps, count - 1)
+  if pager.clicks(route[0], route[moves], max_rows) returns count and count > moves {
+    route_gets_there(pager, route, moves, count - 1)
   }
 }
 
-proof fn route_gets_there(pager: Pager, route: [Page], steps: Int, clicks: Int) {
-  require 0 <= steps < route.size, steps <= clicks
-  require every i in 0..steps { pager.is_one_click(route[i], route[i + 1]) }
+proof fn route_gets_there(pager: Pager, route: [Page], moves: Int, clicks: Int) {
+  require 0 <= moves < route.size, moves <= clicks
+  require every i in 0..moves { pager.is_one_click(route[i], route[i + 1]) }
   decreases clicks
-  claim pager.is_within(route[0], route[steps], clicks)
+  claim pager.is_within(route[0], route[moves], clicks)
 
   if clicks > 0 {
-    route_gets_there(pager, route, max(steps - 1, 0), clicks - 1)
+    route_gets_there(pager, route, max(moves - 1, 0), clicks - 1)
   }
 }
 

@@ -16,9 +16,9 @@ spec fn is_done_with_jumps(strip: Strip, stride: Stride) -> Bool {
     and strip.is_done_with(jump_back(strip.place.current, stride))
 }
 
-spec fn is_done_with_halves(strip: Strip) -> Bool {
+spec fn is_done_with_halving_links_and_bounds(strip: Strip) -> Bool {
   every page in 1..=strip.place.last_known {
-    if is_link_or_bound(page, strip.place.current, strip.place.last_known) {
+    if is_halving_link_or_bound(page, strip.place.current, strip.place.last_known) {
       is_done_or_adjacent(strip, page)
     }
   }
@@ -104,10 +104,10 @@ proof fn no_jump_fits(ranked: [Stride], strip: Strip) {
 // A halving link or a bound that was passed over has had its turn as a neighbor.
 proof fn seeking_rules_outlast_later_links(before: Strip, after: Strip, neighbors: Neighbors) {
   require after.grew_from(before), neighbors.are_shown(after), neighbors.is_stuck(after)
-  require is_done_with_halves(before)
+  require is_done_with_halving_links_and_bounds(before)
   require keeps_seeking_order(before.labels, before.place, before.widths, before.room)
 
-  claim has_halves_that_fit(after.labels, after.place, after.widths, after.room)
+  claim has_halving_links_and_bounds_that_fit(after.labels, after.place, after.widths, after.room)
   claim keeps_seeking_order(after.labels, after.place, after.widths, after.room)
 
   done_pages_are_shown_if_they_fit(after)
@@ -121,12 +121,13 @@ pub proof fn each_stride_gets_its_turn(
   rank: Size,
   page: Page,
 ) {
-  require keeps_priorities(labels, place, widths, room), page <= place.last_known
-  require room_for_ends(place, widths) + room_for_pairs(rank / 3 + 1, rank + 1, place, widths)
+  require keeps_reading_order(labels, place, widths, room), page <= place.last_known
+  require room_for_ends(place, widths)
+      + room_for_pairs(neighbors_after(rank + 1), rank + 1, place, widths)
     <= room
 
   claim if strides(place.last_known) returns ranked and rank < ranked.size {
-    if (page - place.current).abs() <= rank / 3 + 1
+    if (page - place.current).abs() <= neighbors_after(rank + 1)
         or is_nearest_multiple(page, ranked[rank], place.current) {
       is_shown(labels, page)
     }
