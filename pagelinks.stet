@@ -100,7 +100,7 @@ export fn seeking_room(widths: Widths, last: PageCount) -> Int {
   widths.previous + links + widths.current_extra + 4 * widths.gap + 9 * widths.spacing + widths.next
 }
 
-// proved.stet derives the package's rules from the claims here.
+// The package's promises, in promises/, are derived from the claims here.
 fn Pager.row_at(self, current: Page) -> Row {
   spec here = @total.place_of(current)
   spec label_room = row.room_for_labels(@buttons_at(here), @widths, @room)
