@@ -20,7 +20,8 @@ None.
 
 ### Widths and positions
 - A row that overflows takes `least_room`, which suits every page of the list, so that the buttons still don't move.
-- Page 1 of exactly 3 pages or more is as wide as page 2, even where that makes a row without its previous button overflow. Its links may use all of that width.
+- A row that shrinks to a short list, or overflows, is narrower by each button that's left out and its spacing. The exception is page 1 of exactly 3 pages or more, which is as wide as page 2, so that the next button doesn't move, even where that makes the row overflow. Its links may use all of that width.
+- Where a button is left out, the items are centered between the row's edge and the spacing of the button that remains. The one that's left out has no width.
 - If the spare room is odd, the extra unit goes on the right.
 - A row that can't account for the pages on both sides shows the current page alone, even if one marker would fit.
 - The "same room" that a single page's link would fit in is the row's, and not just the marker's own width.
@@ -28,12 +29,13 @@ None.
 ### Neighbors and jumps
 - A reading row prefers the nearest neighbors to a jump, however narrow it is, though the buttons lead to the same pages.
 - If there's room for only one of a pair of neighbors or jumps, the forward one gets it. Of the two ends, page 1 does.
-- A jump leads to the nearest multiple of its stride that's at least two pages away.
+- A jump leads to the nearest multiple of its stride that's at least two pages away. The strides are 5, 10, 20, 50, 100 and so on.
 - Strides are tried in three groups: powers of ten, then 5, 50, 500 and so on, and then 20, 200 and so on. Each group starts with its middle stride for the list's length.
 - Each side is offered one more neighbor for every three jumps, and neighbors get the room that's left at the end.
 - A link that doesn't fit is skipped, and a later one that's narrower may still be shown.
 
 ### Halving
+- With one step less than the seeking room, a seeking row still shows the forward halving link, or a button reaches it. With two less, it still shows page 1.
 - The midpoint of two pages is the page strictly between them with the most trailing zeros. Of those it's the nearest to halfway, and on a tie the lower. With no page between, there's none.
 - The stretch from page 1 to the last known page is split at its midpoint, then each part at its own, and so on. A page's bounds are the pair that it's the midpoint of. Page 1 and the last known page have those two as their bounds.
 - A page's halving links are the midpoint of it and its lower bound (back), and of it and its upper bound (forward). A page that a button reaches counts.

@@ -1,5 +1,5 @@
 // The package's promises, stated about the rows that a caller gets. They're only here to be proved.
-// Each part is a heading of README.md's "What's proved", and this file has the terms that they
+// Each part has a heading in README.md's "What's proved", and this file has the terms that they
 // share. `layout` itself claims that it returns a row for every page of the list.
 
 part promises/pages, promises/markers, promises/buttons, promises/room
