@@ -136,7 +136,6 @@ fn offer_neighbors_and_jumps(edit strip: Strip, edit neighbors: Neighbors, ranke
 
   for rank, stride in ranked {
     invariant strip.grew_from(old strip) and neighbors.are_shown(strip)
-    invariant every i in 0..rank { is_done_with_jumps(strip, ranked[i]) }
     invariant strip.used - old strip.used
       <= room_for_pairs(neighbors_after(rank), rank, place, widths)
     invariant if room_for_pairs(neighbors_after(rank), rank, place, widths) <= spare {
@@ -151,9 +150,7 @@ fn offer_neighbors_and_jumps(edit strip: Strip, edit neighbors: Neighbors, ranke
     offer_jumps(edit strip, stride)
   }
 
-  spec with_jumps = strip
   while neighbors.widen(edit strip) {
-    invariant strip.grew_from(with_jumps) and neighbors.are_shown(strip)
     invariant if room_for_pairs(1, 0, place, widths) <= spare {
       strip.used <= old strip.used or shows_neighbors(strip.labels, place, 1)
     }

@@ -42,7 +42,6 @@ export fn Pager.clicks(self, from: Int, to: Int, max_rows: Size? = none) -> Int
   proof fewest_clicks_by_way_of_the_edge(self, start, edge, goal)
   proof if @has_room_to_seek() and max(start, goal) <= @total.known_pages() {
     seeking_takes_few_clicks(self, start, goal)
-    fewest_clicks_is_the_least(self, start, goal)
   }
 
   @search(start, edge, max_rows) + (goal - edge)

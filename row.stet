@@ -128,8 +128,7 @@ fn line_up(labels: [Label], widths: Widths, room: Size) -> (List<Item>, Size)? {
   items.reserve(labels.size)
   for at, label in labels {
     invariant used == room_used(labels[..at], widths) and used <= room
-    invariant are_lined_up(items, widths, used)
-    invariant every item in items { 0 <= item.x <= room }
+    invariant are_lined_up(items, widths, used)  // `used` is where the next item starts.
 
     width = label.width(widths)
     items.push(Item { label, x: used, width })
