@@ -187,7 +187,7 @@ These claims are at the top of each function, in [pagelinks.stet](pagelinks.stet
 - With seeking rows, a total of exactly or at least n and no less than the `seeking_room` for n, pages up to n are at most 4 clicks apart for each digit of n, plus one (`clicks`).
 - No call panics or runs forever, given enough memory (the `must` lines in pagelinks.stet).
 
-So your program can say `must not panic` and `must terminate` with no proof of its own, though its first release can take a minute. `stet add` may still mention an unproved guard and three loops, since it counts those without the package's claims.
+So your program can say `must not panic` and `must terminate` with no proof of its own, though its first release can take a minute. `stet add` may still mention three loops that might not end, since it counts those without the package's claims.
 
 ## What's only tested
 

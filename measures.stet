@@ -142,7 +142,7 @@ fn Widths.prefix_width(self, prefix: Prefix, digits_left: Size) -> Int {
   claim result == @width_with_separators(prefix, digits_left)
   claim digit_count(prefix) <= result <= max_link - max_width
 
-  var width = 0, rest = prefix, count = digits_left
+  var width = 0, rest = prefix, count: Int = digits_left
   while rest > 0 {
     // The digits that are done and those that are left make up the whole number.
     invariant count + digit_count(rest) == digits_left + digit_count(prefix)
