@@ -63,8 +63,7 @@ pub fn choose_labels(place: Place, widths: Widths, room: Size, is_seeking: Bool)
 }
 
 // Returns a new strip that's been offered the two ends, or none if there's no room for a strip.
-// This and `start_seeking_row` make their own, as they can't require a bare one (see
-// `row.arrange`).
+// Each kind of row makes its own, since it can't require a bare one. `row.arrange` says why.
 fn start_reading_row(place: Place, widths: Widths, room: Size) -> Strip? {
   spec needed = room_for_ends(place, widths)
 

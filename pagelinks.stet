@@ -139,7 +139,7 @@ fn Pager.row_at(self, current: Page) -> Row {
     choose_labels(place, @widths, room, @is_seeking)
   }
 
-  // The frame holds any page as the current one, and the other labels were chosen to fit.
+  // The labels fit, since the frame has room for the current page and the rest were chosen to.
   row.arrange(labels, place, frame.buttons, @widths, frame.width) else never
 }
 
