@@ -1,4 +1,4 @@
-import arrays
+import ./tests/helpers { with_digits }
 
 const proportional = Widths { ..terminal_widths, digits: [9, 5, 8, 8, 10, 8, 8, 7, 9, 8] }
 
@@ -29,12 +29,7 @@ test "the widest link is the one that trying every page finds" (
   digits: [OneToNine; 10],
   comma: OneToNine,
 ) {
-  widths = Widths {
-    ..terminal_widths,
-    digits: arrays.map(digits, width => DigitWidth(width)),
-    thousands_separator: comma - 1,
-  }
-
+  widths = Widths { ..with_digits(digits), thousands_separator: comma - 1 }
   var widest = 0
   for last in 1..=11_000 {
     widest = max(widest, widths.link(last))

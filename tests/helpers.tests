@@ -1,7 +1,6 @@
 // The pagers, widths and generated values that several files of tests use.
 
-import arrays
-import pagelinks { DigitWidth, Pager, Total, Width, Widths, terminal_widths }
+import pagelinks { Pager, Total, Width, Widths, terminal_widths }
 
 // Returns a pager for a terminal, with reading rows and dead buttons kept.
 pub fn in_columns(total: Total = :exactly(5000), room: Width = 30) -> Pager {
@@ -28,6 +27,8 @@ pub const proportional_pixels = Widths {
 pub type OneToSix = Int where 1 <= it <= 6
 
 // Returns the terminal's widths with generated digits.
-pub fn with_digits(drawn: [OneToSix; 10]) -> Widths {
-  Widths { ..terminal_widths, digits: arrays.map(drawn, width => DigitWidth(width)) }
+pub fn with_digits(drawn: [Int]) -> Widths {
+  var widths = terminal_widths
+  for digit, width in drawn { widths.digits[digit] = width }
+  widths
 }
